@@ -1,0 +1,47 @@
+fn pieces(text: Str) -> List<Text> {
+  tokenize(text).map(token => copy text[token.start..token.end])
+}
+
+fn key(text: Str) -> Text { key_of(tokenize(text)) }
+
+test "a text is cut into words and single marks" {
+  expect pieces("Ana Ruiz feat.DJ  Kol") == ["Ana", "Ruiz", "feat", ".", "DJ", "Kol"]
+  expect pieces("AC/DC & Jay-Z") == ["AC", "/", "DC", "&", "Jay", "-", "Z"]
+  expect pieces("!!! U2") == ["!", "!", "!", "U2"]
+  expect pieces(" \t\u{a0}").is_empty()
+}
+
+test "letters of any alphabet, and their accents, stay in their word" {
+  expect pieces("Björk×Кино") == ["Björk", "×", "Кино"]
+  expect pieces("Bjo\u{308}rk 椎名林檎 किशोर") == ["Bjo\u{308}rk", "椎名林檎", "किशोर"]
+}
+
+test "an apostrophe is part of a word only between letters" {
+  expect pieces("D’Angelo") == ["D’Angelo"]
+  expect pieces("Guns N' Roses") == ["Guns", "N", "'", "Roses"]
+  expect pieces("'Kol'") == ["'", "Kol", "'"]
+}
+
+test "keys ignore case, accents, spacing and typography" {
+  expect key("  BEYONCÉ ") == "beyonce"
+  expect key("Beyonce\u{301}") == "beyonce"
+  expect key("Simon&Garfunkel") == key("simon  &\u{a0}garfunkel")
+  expect key("D’Angelo–“Jay”") == key(`D'Angelo-"Jay"`)
+  expect key("ＤＪ Straße") == "dj strasse"
+  expect key("\u{200e}Ru\u{ad}iz\u{200b}") == "ruiz"
+  expect key("\u{301}") == ""
+}
+
+test "keys keep punctuation, and the breaks between words" {
+  expect key("Ana, Ruiz") != key("Ana Ruiz")
+  expect key("AnaRuiz") != key("Ana Ruiz")
+}
+
+test "the tokens of any text are in order, with keys that a space can separate" (text: Text) {
+  var previous_end = 0
+  for token in tokenize(text) {
+    expect previous_end <= token.start < token.end <= text.size
+    expect not token.key.is_empty() and not token.key.has(' ')
+    previous_end = token.end
+  }
+}
