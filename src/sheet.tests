@@ -1,0 +1,29 @@
+test "commas, semicolons and tabs can each separate the cells" {
+  separator = each(",", ";", "\t")
+  expect parse("\u{feff} Time{separator}CREDIT\r\n08:00{separator} Ana \r\n")
+    == Sheet { columns: ["time", "credit"], rows: [Row { line: 2, cells: ["08:00", "Ana"] }] }
+}
+
+test "quotes protect a comma, and a quote inside a cell is just text" {
+  expect parse("a,b\n12\" Mix, \"Earth, Wind & Fire\"\n").rows[0].cells
+    == ["12\" Mix", "Earth, Wind & Fire"]
+}
+
+test "a semicolon in a name isn't taken for the separator" {
+  expect parse("artist\nA;B\nC;D\n").rows.map(row => row.cells[0]) == ["A;B", "C;D"]
+}
+
+test "empty rows are left out, but still count as lines" {
+  expect parse("a,b\n\n,\n1,2\n").rows == [Row { line: 4, cells: ["1", "2"] }]
+}
+
+test "a damaged row is refused with its line" {
+  expect parse("a,b\n1,2\n{each("1", "1,2,3", "1,\"2")}\n") fails Mistake { line: 3, .. }
+}
+
+test "a column is found by its name" {
+  sheet = parse("a,b\n")
+  expect sheet.column("b") == 1
+  expect sheet.column("c") fails Mistake { line: 1, .. }
+  expect parse("").column("a") fails Mistake { line: 1, .. }
+}
