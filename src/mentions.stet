@@ -1,0 +1,78 @@
+// Finds the catalog's names in a credit.
+import extra/multi_search
+import ./words { Token }
+
+// A catalog name that covers the tokens `start..end` of a credit. `artist` is its position in the
+// catalog, and `length` is how many characters it has, not counting spaces.
+pub data Mention { start: Size, end: Size, artist: Size, length: Size } where start < end
+
+pub type Finder { searcher: multi_search.Searcher, lengths: List<Size> }
+
+// Returns none if there are too many names for the searcher's tables.
+pub fn Finder.new(keys: [Text]) -> Finder? {
+  needles = keys.map(key => padded(key))
+  searcher =
+    try multi_search.compile(needles.map(needle => needle.bytes), :overlapping, ignore_case: false)
+  Finder { searcher, lengths: keys.map(key => key.replace(" ", "").char_count()) }
+}
+
+// Returns the names that count, from left to right.
+pub fn Finder.find(self, tokens: [Token]) -> List<Mention> { keep_longest(@occurrences(tokens)) }
+
+// With a space on each side of every token, a name can only be found on whole tokens.
+fn padded(key: Str) -> Text { " {key} " }
+
+// Returns every place where a name occurs, including those that overlap. The searcher's own
+// `:longest` won't do, since it takes a short name over a longer one that starts later.
+fn Finder.occurrences(self, tokens: [Token]) -> List<Mention> {
+  // This has the offset of the space before each token, and of the one after the last.
+  var spaces: List<Int> = [0]
+  for at, token in tokens { spaces.push(spaces[at] + token.key.size + 1) }
+
+  var found = List<Mention>()
+  @searcher.each_end(padded(words.key_of(tokens)).bytes, (end, artist) => {
+    start = end - @searcher.needle_size(artist)
+    found.push(Mention {
+      start: spaces.partition_point(space => space < start),
+      end: spaces.partition_point(space => space < end - 1),
+      artist,
+      length: @lengths[artist],
+    })
+  })
+
+  found
+}
+
+spec fn are_apart(a: Mention, b: Mention) -> Bool { a.end <= b.start or b.end <= a.start }
+
+spec fn is_kept_or_beaten(mention: Mention, kept: [Mention]) -> Bool {
+  kept.has(mention) or any winner in kept {
+    not are_apart(winner, mention) and winner.length >= mention.length
+  }
+}
+
+// Of names that overlap, keeps the longest, or the earliest of those that are as long.
+fn keep_longest(found: [Mention]) -> List<Mention> {
+  claim every mention in result { found.has(mention) }
+
+  // No word counts toward two names, so a name inside a longer one isn't counted again.
+  claim every i in 0..result.size {
+    every j in 0..i { are_apart(result[i], result[j]) }
+  }
+
+  // A name is only left out for one that overlaps it and is at least as long.
+  claim every mention in found { is_kept_or_beaten(mention, result) }
+
+  longest_first = found.sorted_by(each => (-each.length, each.start))
+  var kept = List<Mention>()
+  for at, mention in longest_first {
+    invariant every winner in kept { longest_first[..at].has(winner) }
+    invariant every done in longest_first[..at] { is_kept_or_beaten(done, kept) }
+
+    if kept.all(other => other.end <= mention.start or mention.end <= other.start) {
+      kept.push(mention)
+    }
+  }
+
+  kept.sorted_by(mention => mention.start)
+}
