@@ -1,0 +1,60 @@
+import ./sheet { Mistake }
+
+fn log_of(times: [Str], day_starts: Str = "00:00") -> List<Entry> {
+  clock = TimeOfDay.parse(day_starts) else panic("the test gives a time")
+  parse("time,credit\n" + times.map(start => "{start},Ana\n").join(""), clock)
+}
+
+fn gap(first: Str, second: Str, day_starts: Str = "00:00") -> Duration {
+  entries = log_of([first, second], day_starts)
+  entries[1].start - entries[0].start
+}
+
+test "an entry has its line, time, credit and title, and other columns are ignored" {
+  midnight = TimeOfDay.from_ms_since_midnight(0)
+  expect parse("Title,cart,Credit,Time\nHola,7,Ana Ruiz,8:05\n", midnight) == [
+    Entry {
+      line: 2,
+      time: "8:05",
+      start: Moment.epoch() + 485m,
+      credit: "Ana Ruiz",
+      title: "Hola",
+    },
+  ]
+  expect parse("time,artist\n", midnight) fails Mistake { line: 1, .. }
+}
+
+test "times can have seconds, a date, or a UTC offset" {
+  expect gap("8:00", "09:29:59") == 90m - 1s
+  expect gap("2026-12-31 23:50", "2027-01-01T00:10:00") == 20m
+  expect gap("0001-01-01 0:00", "9999-01-01 0:00") > 24h * 365 * 9998
+
+  // The clocks go back between these two.
+  expect gap("2026-11-01T01:50:00-04:00", "2026-11-01 01:10:00-05:00") == 20m
+}
+
+test "a time before the start of the day is after midnight" {
+  expect gap("23:50", "00:10", day_starts: "06:00") == 20m
+  expect gap("06:00", "05:59", day_starts: "06:00") == 24h - 1m
+  expect gap("00:10", "23:50") == 24h - 20m
+}
+
+test "a time that can't be read is refused" {
+  bad = each("", "24:00", "8:60", "8", "8:00 PM", "2027-02-30 08:00", "2027-01-07")
+  expect log_of([bad]) fails Mistake { line: 2, .. }
+}
+
+test "times in different styles are refused" {
+  expect log_of(["2027-01-07 08:00", each("09:00", "2027-01-07T09:00:00Z")]) fails Mistake {
+    line: 3,
+    ..,
+  }
+}
+
+test "a long step back in a log with no dates looks like midnight" {
+  expect suspected_midnight(log_of(["22:00", "23:50", "00:10"]))?.line == 4
+  expect suspected_midnight(log_of(["23:50", "00:10"], day_starts: "06:00")) is none
+  expect suspected_midnight(log_of(["09:00", "08:00"])) is none
+  expect suspected_midnight(log_of(["2027-01-07 23:50", "2027-01-07 00:10"])) is none
+  expect suspected_midnight(log_of([])) is none
+}
