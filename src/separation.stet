@@ -1,7 +1,8 @@
 // The separation rule: which plays of an artist are too close together.
 import ./catalog { Artist }
+import ./play_log { Entry }
 
-pub data Play { start: Moment, artists: List<Artist> }
+pub data Play { entry: Entry, artists: List<Artist> }
 
 // `first` and `second` are positions in the list of plays. `artists` has those that the two plays
 // share, and whose window they break.
@@ -10,8 +11,8 @@ pub data Breach { first: Size, second: Size, artists: List<Artist> }
 spec fn is_too_close(a: Play, b: Play, artist: Artist) -> Bool {
   a.artists.has(artist)
     and b.artists.has(artist)
-    and a.start - b.start < artist.window.length
-    and b.start - a.start < artist.window.length
+    and a.entry.start - b.entry.start < artist.window.length
+    and b.entry.start - a.entry.start < artist.window.length
 }
 
 spec fn is_real(breach: Breach, plays: [Play]) -> Bool {
@@ -42,7 +43,7 @@ spec fn comes_before(a: Breach, b: Breach) -> Bool {
 
 pub fn find_breaches(plays: [Play]) -> List<Breach> {
   proved require every i in 0..plays.size {
-    every j in 0..i { plays[j].start <= plays[i].start }
+    every j in 0..i { plays[j].entry.start <= plays[i].entry.start }
   }
 
   // There are no false alarms.
@@ -67,7 +68,7 @@ pub fn find_breaches(plays: [Play]) -> List<Breach> {
         breach.first < first or (breach.first == first and breach.second < second)
       }
 
-      gap = plays[second].start - play.start
+      gap = plays[second].entry.start - play.entry.start
 
       // Later plays are further off still.
       if play.artists.all(artist => gap >= artist.window.length) { break }

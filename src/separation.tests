@@ -4,10 +4,14 @@ const ana = Artist { name: "Ana", window: Window { length: 90m } }
 const kol = Artist { name: "Kol", window: Window { length: 30m } }
 const jingle = Artist { name: "Jingle", window: Window { length: 0s } }
 
+fn entry_at(time: Duration) -> Entry {
+  Entry { line: 0, time: "", start: Moment.epoch() + time, credit: "", title: "" }
+}
+
 // Each play is given by its time since midnight, and its artists.
 fn breaches_in(schedule: [(Duration, List<Artist>)]) -> List<Text> {
-  plays = schedule.map(((time, artists)) => Play { start: Moment.epoch() + time, artists })
-  find_breaches(plays.sorted_by(play => play.start)).map(
+  plays = schedule.map(((time, artists)) => Play { entry: entry_at(time), artists })
+  find_breaches(plays.sorted_by(play => play.entry.start)).map(
     breach => "{breach.first}-{breach.second} {breach.artists.map(artist => artist.name).join("+")}"
   )
 }

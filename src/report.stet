@@ -1,0 +1,30 @@
+// Words an audit for the music director.
+import io
+import printf
+import ./audit { Audit }
+import ./play_log { Entry }
+import ./window
+
+pub fn write(checked: Audit, add: fn([u8]) fails io.Error) {
+  // Names and titles come from other people's files, and could hold terminal escapes.
+  write_breaches(checked, line => add("{printf.replace_control_chars(line)}\n"))
+}
+
+fn write_breaches(checked: Audit, print: fn(Str) fails io.Error) {
+  count = checked.breaches.size.with_noun("separation breach", "separation breaches")
+  print("{count} in {checked.plays.size.with_noun("play", "plays")}")
+  for breach in checked.breaches {
+    first = checked.plays[breach.first].entry
+    second = checked.plays[breach.second].entry
+    artists = breach.artists.map(artist => "{artist.name} (window {artist.window})")
+    print("")
+    print("{window.format_length(second.start - first.start)} apart: {artists.join(", ")}")
+    print("  {describe(first)}")
+    print("  {describe(second)}")
+  }
+}
+
+fn describe(entry: Entry) -> Text {
+  title = if entry.title.is_empty() { "" } else { ", \"{entry.title}\"" }
+  "{entry.time}  {entry.credit}{title} (line {entry.line})"
+}
