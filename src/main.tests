@@ -40,6 +40,24 @@ test "--window sets the default window" with scenarios {
   expect_report("time,credit\n08:00,Ruiz\n08:45,Ruiz\n", "--window 45", clean)
 }
 
+test "a fragment is listed once, with its lines, and causes no breach" with scenarios {
+  log = """
+    time,credit
+    08:00,Ana Ruis feat. DJ Kol
+    08:10,ANA RUIS & Zoe vs. Zoe
+    """
+  stdout = """
+    0 separation breaches in 2 plays
+
+    2 fragments match no catalog name
+
+    "Ana Ruis" (lines 2, 3)
+    "Zoe" (line 3)
+
+    """
+  expect_report(log, "", CommandResult { stdout })
+}
+
 const overnight = "time,credit\n23:50,Ruiz\n00:10,Ruiz\n"
 
 test "a log that seems to pass midnight gets a warning" with scenarios {

@@ -1,13 +1,21 @@
 // Words an audit for the music director.
 import io
 import printf
-import ./audit { Audit }
+import ./audit { Audit, Unmatched }
 import ./play_log { Entry }
 import ./window
 
 pub fn write(checked: Audit, add: fn([u8]) fails io.Error) {
   // Names and titles come from other people's files, and could hold terminal escapes.
-  write_breaches(checked, line => add("{printf.replace_control_chars(line)}\n"))
+  write_sections(checked, line => add("{printf.replace_control_chars(line)}\n"))
+}
+
+fn write_sections(checked: Audit, print: fn(Str) fails io.Error) {
+  write_breaches(checked, print)
+  if not checked.unmatched.is_empty() {
+    print("")
+    write_unmatched(checked.unmatched, print)
+  }
 }
 
 fn write_breaches(checked: Audit, print: fn(Str) fails io.Error) {
@@ -21,6 +29,15 @@ fn write_breaches(checked: Audit, print: fn(Str) fails io.Error) {
     print("{window.format_length(second.start - first.start)} apart: {artists.join(", ")}")
     print("  {describe(first)}")
     print("  {describe(second)}")
+  }
+}
+
+fn write_unmatched(unmatched: [Unmatched], print: fn(Str) fails io.Error) {
+  print("{unmatched.size.with_noun("fragment matches", "fragments match")} no catalog name")
+  print("")
+  for fragment in unmatched {
+    label = if fragment.lines.size == 1 { "line" } else { "lines" }
+    print("\"{fragment.text}\" ({label} {fragment.lines.map(line => "{line}").join(", ")})")
   }
 }
 
