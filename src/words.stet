@@ -5,7 +5,7 @@ import unicode
 
 // `start` and `end` are byte offsets in the text as it was written. `key` is what tokens are
 // compared by. It's never empty, and never has a space in it.
-pub data Token { start: Size, end: Size, key: Text, is_word: Bool }
+pub data Token { start: Size, end: Size, key: Text }
 
 type Kind = letter | apostrophe | symbol | space | invisible
 
@@ -26,7 +26,7 @@ pub fn tokenize(text: Str) -> List<Token> {
     key = comparison_key(text[first.start..end])
 
     // Nothing is left of an accent that has no letter under it.
-    if not key.is_empty() { tokens.push(Token { start: first.start, end, key, is_word }) }
+    if not key.is_empty() { tokens.push(Token { start: first.start, end, key }) }
   }
 
   tokens
