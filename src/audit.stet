@@ -4,11 +4,12 @@ import ./fragments
 import ./mentions { Finder }
 import ./play_log { Entry }
 import ./separation { Breach, Play }
+import ./suggestions { Suggester }
 import ./words
 
 // A fragment that matches no catalog name, as it was first written, and the log's lines that have
 // it.
-pub data Unmatched { text: Text, lines: List<Size> = [] }
+pub data Unmatched { text: Text, lines: List<Size> = [], closest_names: List<Text> }
 
 // The plays are in the order that they aired.
 pub data Audit { plays: List<Play>, breaches: List<Breach>, unmatched: List<Unmatched> }
@@ -17,6 +18,7 @@ pub data CatalogTooLarge {}
 
 pub fn run(station: Catalog, entries: [Entry]) -> Audit {
   finder = Finder.new(station.keys) else fail CatalogTooLarge {}
+  suggester = Suggester.new(station.keys)
   var plays = List<Play>(), unmatched = Map<Text, Unmatched>()
   for entry in entries {
     tokens = words.tokenize(entry.credit)
@@ -26,7 +28,11 @@ pub fn run(station: Catalog, entries: [Entry]) -> Audit {
     plays.push(Play { entry, artists })
 
     for fragment in fragments.find(entry.credit, tokens, found) {
-      edit listed = unmatched.get_or_insert(fragment.key, Unmatched { text: fragment.text })
+      edit listed = unmatched.get_or_insert_by(fragment.key, () => Unmatched {
+        text: fragment.text,
+        closest_names: suggester.closest(fragment.key).map(artist => station.artists[artist].name),
+      })
+
       if listed.lines.last() != entry.line { listed.lines.push(entry.line) }
     }
   }

@@ -40,7 +40,8 @@ test "--window sets the default window" with scenarios {
   expect_report("time,credit\n08:00,Ruiz\n08:45,Ruiz\n", "--window 45", clean)
 }
 
-test "a fragment is listed once, with its lines, and causes no breach" with scenarios {
+test "a fragment is listed once, with its lines and suggestions, and causes no breach"
+    with scenarios {
   log = """
     time,credit
     08:00,Ana Ruis feat. DJ Kol
@@ -52,6 +53,7 @@ test "a fragment is listed once, with its lines, and causes no breach" with scen
     2 fragments match no catalog name
 
     "Ana Ruis" (lines 2, 3)
+      maybe Ana Ruiz
     "Zoe" (line 3)
 
     """

@@ -38,6 +38,7 @@ fn write_unmatched(unmatched: [Unmatched], print: fn(Str) fails io.Error) {
   for fragment in unmatched {
     label = if fragment.lines.size == 1 { "line" } else { "lines" }
     print("\"{fragment.text}\" ({label} {fragment.lines.map(line => "{line}").join(", ")})")
+    for name in fragment.closest_names { print("  maybe {name}") }
   }
 }
 

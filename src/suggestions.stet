@@ -1,0 +1,88 @@
+// Suggests the catalog names that a fragment may have meant.
+import extra/fuzzy
+
+const max_suggestions = 3
+
+// A name without its spaces, or one word of it. `artist` is the name's position in the catalog.
+data Spelling { letters: List<Char>, artist: Size, is_whole_name: Bool }
+
+pub type Suggester { keys: List<Text>, spellings: List<Spelling> }
+
+pub fn Suggester.new(keys: [Text]) -> Suggester {
+  var spellings = List<Spelling>()
+  for artist, key in keys {
+    spellings.push(Spelling { letters: letters_of(key), artist, is_whole_name: true })
+    if not key.has(' ') { continue }
+
+    // A shorter name may have claimed the rest, as Ruiz does in "The Ruiz Brothres".
+    for word in key.words() {
+      spellings.push(Spelling { letters: letters_of(word), artist, is_whole_name: false })
+    }
+  }
+
+  Suggester { keys, spellings }
+}
+
+// Returns positions in the catalog, with the closest name first. Fuzzy matching finds names that
+// were shortened, but it needs every letter in order, so typos have a search of their own.
+pub fn Suggester.closest(self, key: Str) -> List<Size> {
+  var artists = List<Size>()
+  for artist in @misspelled_as(key) + @shortened_as(key) {
+    if artists.size == max_suggestions { break }
+    artists.push_unique(artist)
+  }
+
+  artists
+}
+
+// Allows one typo for every three characters, and puts the names that need the fewest first.
+fn Suggester.misspelled_as(self, key: Str) -> List<Size> {
+  letters = letters_of(key)
+  var near = List<(Int, Bool, Size)>()
+  for spelling in @spellings {
+    if count_typos(letters, spelling.letters, letters.size / 3) is some(typos) {
+      near.push((typos, not spelling.is_whole_name, spelling.artist))
+    }
+  }
+
+  near.sorted().map(((_, _, artist)) => artist)
+}
+
+// Letters that are merely scattered through a name, as "zoe" is through "the ruiz brothers", don't
+// make it close. So each word also has to begin as one of the name's words does.
+fn Suggester.shortened_as(self, key: Str) -> List<Size> {
+  wanted = initials_of(key)
+  fuzzy.query(key)
+    .best_match_indexes(@keys, @keys.size)
+    .filter(artist => initials_of(@keys[artist]).has_all(wanted))
+}
+
+fn initials_of(key: Str) -> Set<Char> { Set.of(key.words().map(word => word.char_list()[0])) }
+
+fn letters_of(key: Str) -> List<Char> { key.char_list().filter(c => c != ' ') }
+
+// Returns how many characters have to be added, dropped, changed or swapped with a neighbor to turn
+// `a` into `b`, or none if that's more than `limit`.
+fn count_typos(a: [Char], b: [Char], limit: Size) -> Int? {
+  if (a.size - b.size).abs() > limit { return none }
+
+  // `row[j]` is the count for `a[..i]` and `b[..j]`, and the other two are for `i - 1` and `i - 2`.
+  var row = List.filled_by(b.size + 1, j => Int(j))
+  var previous = copy row, before_previous = copy row
+  for i in 1..=a.size {
+    swap(edit before_previous, edit previous)
+    swap(edit previous, edit row)
+    row[0] = i
+    for j in 1..=b.size {
+      change = if a[i - 1] == b[j - 1] { 0 } else { 1 }
+      row[j] = min(previous[j - 1] + change, min(previous[j], row[j - 1]) + 1)
+      if i > 1 and j > 1 and a[i - 1] == b[j - 2] and a[i - 2] == b[j - 1] {
+        row[j] = min(row[j], before_previous[j - 2] + 1)
+      }
+    }
+
+    if row.all(typos => typos > limit) { return none }
+  }
+
+  if row[b.size] <= limit { row[b.size] } else { none }
+}
