@@ -4,20 +4,23 @@ import extra/fuzzy
 const max_suggestions = 3
 
 // A name without its spaces, or one word of it. `artist` is the name's position in the catalog.
-data Spelling { letters: List<Char>, artist: Size, is_whole_name: Bool }
+data Spelling { letters: List<Char>, mask: u64, artist: Size, is_whole_name: Bool }
+
+fn Spelling.new(key: Str, artist: Size, is_whole_name: Bool) -> Spelling {
+  letters = letters_of(key)
+  Spelling { letters, mask: letter_mask(letters), artist, is_whole_name }
+}
 
 pub type Suggester { keys: List<Text>, spellings: List<Spelling> }
 
 pub fn Suggester.new(keys: [Text]) -> Suggester {
   var spellings = List<Spelling>()
   for artist, key in keys {
-    spellings.push(Spelling { letters: letters_of(key), artist, is_whole_name: true })
+    spellings.push(Spelling(key, artist, is_whole_name: true))
     if not key.has(' ') { continue }
 
     // A shorter name may have claimed the rest, as Ruiz does in "The Ruiz Brothres".
-    for word in key.words() {
-      spellings.push(Spelling { letters: letters_of(word), artist, is_whole_name: false })
-    }
+    for word in key.words() { spellings.push(Spelling(word, artist, is_whole_name: false)) }
   }
 
   Suggester { keys, spellings }
@@ -38,9 +41,12 @@ pub fn Suggester.closest(self, key: Str) -> List<Size> {
 // Allows one typo for every three characters, and puts the names that need the fewest first.
 fn Suggester.misspelled_as(self, key: Str) -> List<Size> {
   letters = letters_of(key)
+  mask = letter_mask(letters)
+  limit = letters.size / 3
   var near = List<(Int, Bool, Size)>()
   for spelling in @spellings {
-    if count_typos(letters, spelling.letters, letters.size / 3) is some(typos) {
+    if least_typos(mask, spelling.mask) > limit { continue }
+    if count_typos(letters, spelling.letters, limit) is some(typos) {
       near.push((typos, not spelling.is_whole_name, spelling.artist))
     }
   }
@@ -60,6 +66,16 @@ fn Suggester.shortened_as(self, key: Str) -> List<Size> {
 fn initials_of(key: Str) -> Set<Char> { Set.of(key.words().map(word => word.char_list()[0])) }
 
 fn letters_of(key: Str) -> List<Char> { key.char_list().filter(c => c != ' ') }
+
+// Has a bit for each letter that occurs. Different letters may share a bit.
+fn letter_mask(letters: [Char]) -> u64 {
+  var mask: u64 = 0
+  for letter in letters { mask |= u64(1) << (Int(letter) % 64) }
+  mask
+}
+
+// Each letter that one side lacks takes a typo, which rules out most of a large catalog cheaply.
+fn least_typos(a: u64, b: u64) -> Int { max((a & ~b).count_ones(), (b & ~a).count_ones()) }
 
 // Returns how many characters have to be added, dropped, changed or swapped with a neighbor to turn
 // `a` into `b`, or none if that's more than `limit`.

@@ -56,4 +56,5 @@ test "typos are counted as a slow search counts them" (
   b = second.flat_map(letter => letter.name.char_list())
   typos = slow_typo_count(a, b)
   expect count_typos(a, b, limit) == if typos <= limit { some(typos) } else { none }
+  expect least_typos(letter_mask(a), letter_mask(b)) <= typos
 }
