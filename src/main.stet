@@ -18,6 +18,7 @@ data Options {
   window: Window = Window { length: 90m },  // the window of artists that have none in the catalog
   // earlier times with no date are after midnight
   day_starts: TimeOfDay = TimeOfDay { hour: 0, minute: 0, second: 0, ms: 0 },
+  credits: Bool,  // first list every play, with the artists found in its credit
 }
 
 Options is cli.Cli {
@@ -43,7 +44,9 @@ fn run(options: Options) -> Bool {
   entries = load(options.log, text => play_log.parse(text, options.day_starts))
   if play_log.suspected_midnight(entries) is some(entry) {
     print_message(
-      "{options.log.text()}: line {entry.line}: warning: {entry.time} is read as earlier than the row above. If the log runs past midnight, use --day-starts"
+      "{options.log.text()}: line {entry.line}: warning: "
+        + "{entry.time} is read as earlier than the row above. "
+        + "If the log runs past midnight, use --day-starts"
     )
   }
 
@@ -51,7 +54,7 @@ fn run(options: Options) -> Bool {
     fail Failure.bad_input("{options.catalog.text()}: there are too many names to search for")
   }
 
-  io.with_stdout(add => report.write(checked, add)) catch e {
+  io.with_stdout(add => report.write(checked, options.credits, add)) catch e {
     fail Failure.write_failed("the report is incomplete: {e.text()}")
   }
 

@@ -60,6 +60,25 @@ test "a fragment is listed once, with its lines and suggestions, and causes no b
   expect_report(log, "", CommandResult { stdout })
 }
 
+test "--credits shows how each credit was split" with scenarios {
+  log = """
+    time,credit
+    08:00,ana ruiz feat. The Ruiz Brothers vs. Ana Ruiz
+    07:55,
+    """
+  stdout = """
+    07:55   (line 3)
+      (no catalog name)
+    08:00  ana ruiz feat. The Ruiz Brothers vs. Ana Ruiz (line 2)
+      Ana Ruiz
+      The Ruiz Brothers
+
+    0 separation breaches in 2 plays
+
+    """
+  expect_report(log, "--credits", CommandResult { stdout })
+}
+
 const overnight = "time,credit\n23:50,Ruiz\n00:10,Ruiz\n"
 
 test "a log that seems to pass midnight gets a warning" with scenarios {

@@ -3,18 +3,32 @@ import io
 import printf
 import ./audit { Audit, Unmatched }
 import ./play_log { Entry }
+import ./separation { Play }
 import ./window
 
-pub fn write(checked: Audit, add: fn([u8]) fails io.Error) {
+pub fn write(checked: Audit, shows_credits: Bool, add: fn([u8]) fails io.Error) {
   // Names and titles come from other people's files, and could hold terminal escapes.
-  write_sections(checked, line => add("{printf.replace_control_chars(line)}\n"))
+  write_sections(checked, shows_credits, line => add("{printf.replace_control_chars(line)}\n"))
 }
 
-fn write_sections(checked: Audit, print: fn(Str) fails io.Error) {
+fn write_sections(checked: Audit, shows_credits: Bool, print: fn(Str) fails io.Error) {
+  if shows_credits {
+    write_credits(checked.plays, print)
+    print("")
+  }
+
   write_breaches(checked, print)
   if not checked.unmatched.is_empty() {
     print("")
     write_unmatched(checked.unmatched, print)
+  }
+}
+
+fn write_credits(plays: [Play], print: fn(Str) fails io.Error) {
+  for play in plays {
+    print(describe(play.entry))
+    for artist in play.artists { print("  {artist.name}") }
+    if play.artists.is_empty() { print("  (no catalog name)") }
   }
 }
 
