@@ -20,3 +20,26 @@
    artist's window. Each such pair is reported once.
 5. A part of a credit that matches no catalog name is listed, unless it only joins names.
 6. A row that can't be read stops the check. It's never skipped, since that could hide a breach.
+
+## Other rules
+- A name's length is its number of characters, not counting spaces.
+- Punctuation is part of a name, so "Jay Z" isn't "Jay-Z", and "and" isn't "&". Spacing around
+  punctuation, the style of quotes and dashes, and invisible characters make no difference.
+- A catalog name is matched even if it's also a joining word. With the band X in the catalog,
+  "Ana x Kol" credits X too.
+- An artist who's named twice in one credit counts once.
+- A window of 0 exempts an artist.
+- A name that the catalog repeats is one artist. If its windows differ, the catalog is refused, as
+  is one with no artists.
+- Cells can be separated by commas, semicolons, tabs or bars. Headings can be in any case, and other
+  columns are ignored. Empty rows are left out, and a play may have an empty credit.
+- A log that mixes times with and without a date, or with and without a UTC offset, is refused.
+- In a log with no dates, the first time that's over 12 hours before the row above gets a warning
+  about `--day-starts`. The exit code doesn't change.
+- Fragments are cut at `, ; & + × / | ( ) [ ]`, and at feat, featuring, ft, vs, versus, and, with,
+  meets, pres, presents, w/ and f/, unless that's the credit's first word. An x cuts only if a name
+  follows it. Periods, dashes, colons and quotes at a fragment's ends are dropped.
+- A fragment is listed once, with each line that has it, and up to three suggestions. First come the
+  names, or words of names, that are within one typo for every three characters. Then come names
+  that it could be short for. If nothing is that close, there are no suggestions.
+- Control characters in names and titles are printed as U+FFFD.
