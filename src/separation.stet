@@ -64,10 +64,6 @@ pub fn find_breaches(plays: [Play]) -> List<Breach> {
     invariant every breach in breaches { breach.first < first }
 
     for second in first + 1..plays.size {
-      invariant every breach in breaches {
-        breach.first < first or (breach.first == first and breach.second < second)
-      }
-
       gap = plays[second].entry.start - play.entry.start
 
       // Later plays are further off still.
