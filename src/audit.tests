@@ -64,8 +64,9 @@ test "a damaged file is checked or refused, and never panics" (
   new: Char,
   is_catalog: Bool,
 ) {
-  log =
-    "time,credit,title\n2027-01-07 8:00,\"Ana Ruiz, Zoë x D'Kol\",Hola\n2027-01-07T08:10:05,Ruiz,\n"
+  log = "time,credit,title\n"
+    + "2027-01-07 8:00,\"Ana Ruiz, Zoë x D'Kol\",Hola\n"
+    + "2027-01-07T08:10:05,Ruiz,\n"
   var chars = if is_catalog { catalog_csv.char_list() } else { log.char_list() }
   chars[Int(position) % chars.size] = new
   damaged = chars.map(c => "{c}").join("")

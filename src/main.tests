@@ -84,7 +84,8 @@ const overnight = "time,credit\n23:50,Ruiz\n00:10,Ruiz\n"
 test "a log that seems to pass midnight gets a warning" with scenarios {
   expect_report(overnight, "", CommandResult {
     stdout: "0 separation breaches in 2 plays\n",
-    stderr: "credit-splitter: log.csv: line 3: warning: 00:10 is read as earlier than the row above. "
+    stderr: "credit-splitter: log.csv: line 3: warning: "
+      + "00:10 is read as earlier than the row above. "
       + "If the log runs past midnight, use --day-starts\n",
   })
 }
