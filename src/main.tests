@@ -30,6 +30,37 @@ test "collaborators are checked, and a name inside a longer one isn't" with scen
   expect_report(log, "", CommandResult { exit_code: 1, stdout })
 }
 
+test "every breach is printed, in the order that its plays aired" with scenarios {
+  log = """
+    time,credit
+    09:00,DJ Kol
+    08:00,Ruiz & DJ Kol
+    08:30,Ruiz
+    09:20,Ruiz
+    """
+  stdout = """
+    4 separation breaches in 4 plays
+
+    30m apart: Ruiz (window 1h30m)
+      08:00  Ruiz & DJ Kol (line 3)
+      08:30  Ruiz (line 4)
+
+    1h apart: DJ Kol (window 2h)
+      08:00  Ruiz & DJ Kol (line 3)
+      09:00  DJ Kol (line 2)
+
+    1h20m apart: Ruiz (window 1h30m)
+      08:00  Ruiz & DJ Kol (line 3)
+      09:20  Ruiz (line 5)
+
+    50m apart: Ruiz (window 1h30m)
+      08:30  Ruiz (line 4)
+      09:20  Ruiz (line 5)
+
+    """
+  expect_report(log, "", CommandResult { exit_code: 1, stdout })
+}
+
 test "a log with no breaches exits with 0" with scenarios {
   clean = CommandResult { stdout: "0 separation breaches in 2 plays\n" }
   expect_report("time,credit\n08:00,Ruiz vs. Ruiz\n08:01,\n", "", clean)
@@ -58,6 +89,21 @@ test "a fragment is listed once, with its lines and suggestions, and causes no b
 
     """
   expect_report(log, "", CommandResult { stdout })
+}
+
+test "every suggestion is printed, with the closest first" with scenarios {
+  stdout = """
+    0 separation breaches in 1 play
+
+    1 fragment matches no catalog name
+
+    "Ruis" (line 2)
+      maybe Ruiz
+      maybe Ana Ruiz
+      maybe The Ruiz Brothers
+
+    """
+  expect_report("time,credit\n08:00,Ruis\n", "", CommandResult { stdout })
 }
 
 test "--credits shows how each credit was split" with scenarios {
@@ -130,4 +176,106 @@ test "a missing file or a bad option exits with 2" with scenarios {
     bad_window = run_command("catalog.csv x --window soon")
     expect bad_window.exit_code == 2 and bad_window.stderr.contains(window.hint)
   })
+}
+
+// What a credit can name. `station` has the first four, and gives them `minutes` as their window.
+table Act  | name: Str           | minutes: Int | suggested: [Str] {
+  ana      | "Ana Ruiz"          | 90           | []
+  ruiz     | "Ruiz"              | 90           | []
+  brothers | "The Ruiz Brothers" | 60           | []
+  kol      | "DJ Kol"            | 120          | []
+  typo     | "Ruis"              | 0            | ["Ruiz", "Ana Ruiz", "The Ruiz Brothers"]
+  stranger | "Zoe"               | 0            | []
+}
+
+fn Act.is_listed(self) -> Bool { @minutes > 0 }
+
+// Plays start on the half hour, so that many gaps are exactly a window.
+const lengths: List<Text> = ["0s", "30m", "1h", "1h30m", "2h"]
+type Slot = Int where 0 <= it <= 6
+data Spin { slot: Slot, acts: List<Act> }
+type Spins = List<Spin> where it.size <= 12
+
+fn Spin.time(self) -> Text { "{@slot / 2}:{(@slot % 2 * 30).zero_pad(2)}" }
+fn Spin.credit(self) -> Text { @acts.map(act => act.name).join(" feat. ") }
+
+fn describe_row(spins: [Spin], row: Int) -> Text {
+  "{spins[row].time()}  {spins[row].credit()} (line {row + 2})"
+}
+
+// Each act once, in the order that it's first named.
+fn distinct(acts: [Act]) -> List<Act> { Set.of(acts).keys() }
+
+fn rows_as_aired(spins: [Spin]) -> List<Int> {
+  List.filled_by(spins.size, row => Int(row)).sorted_by(row => (Int(spins[row].slot), row))
+}
+
+fn model_credits(spins: [Spin]) -> Text {
+  var text = ""
+  for row in rows_as_aired(spins) {
+    listed = distinct(spins[row].acts).filter(act => act.is_listed())
+    text.add("{describe_row(spins, row)}\n")
+    for act in listed { text.add("  {act.name}\n") }
+    if listed.is_empty() { text.add("  (no catalog name)\n") }
+  }
+
+  text + "\n"
+}
+
+// Tries every pair of plays, and returns a paragraph for each breach.
+fn model_breaches(spins: [Spin]) -> List<Text> {
+  rows = rows_as_aired(spins)
+  var paragraphs = List<Text>()
+  for at, first in rows {
+    for second in rows[at + 1..] {
+      gap = spins[second].slot - spins[first].slot
+      too_soon = distinct(spins[first].acts)
+        .filter(act => spins[second].acts.has(act) and gap * 30 < act.minutes)
+        .map(act => "{act.name} (window {lengths[act.minutes / 30]})")
+      if too_soon.is_empty() { continue }
+      paragraphs.push(
+        "\n{lengths[gap]} apart: {too_soon.join(", ")}\n"
+          + "  {describe_row(spins, first)}\n  {describe_row(spins, second)}\n"
+      )
+    }
+  }
+
+  paragraphs
+}
+
+fn model_fragments(spins: [Spin]) -> Text {
+  unknown = distinct(spins.flat_map(spin => spin.acts)).filter(act => not act.is_listed())
+  if unknown.is_empty() { return "" }
+  var text = "\n{unknown.size.with_noun("fragment matches", "fragments match")} no catalog name\n\n"
+  for act in unknown {
+    var lines = List<Text>()
+    for row, spin in spins {
+      if spin.acts.has(act) { lines.push("{row + 2}") }
+    }
+
+    text.add(
+      "\"{act.name}\" ({if lines.size == 1 { "line" } else { "lines" }} {lines.join(", ")})\n"
+    )
+    for name in act.suggested { text.add("  maybe {name}\n") }
+  }
+
+  text
+}
+
+test "the whole report and the exit code agree with a plain model" (
+  spins: Spins,
+  shows_credits: Bool,
+) with scenarios {
+  breaches = model_breaches(spins)
+  stdout = (if shows_credits { model_credits(spins) } else { "" })
+    + "{breaches.size.with_noun("separation breach", "separation breaches")} "
+    + "in {spins.size.with_noun("play", "plays")}\n"
+    + breaches.join("")
+    + model_fragments(spins)
+
+  expect_report(
+    "time,credit\n" + spins.map(spin => "{spin.time()},{spin.credit()}\n").join(""),
+    if shows_credits { "--credits" } else { "" },
+    CommandResult { exit_code: if breaches.is_empty() { 0 } else { 1 }, stdout },
+  )
 }

@@ -20,5 +20,7 @@ code=0
 "$PROGRAM" catalog.csv log.csv > out || code=$?
 test "$code" = 1
 test "$(head -n 1 out)" = '1,351 separation breaches in 40,320 plays'
+test "$(grep -c '^1h29m apart: Band [0-9]* (window 1h30m)$' out)" = 1351
 grep -qx '404 fragments match no catalog name' out
+test "$(grep -c '^"Bnad [0-9]*" (line [0-9]*)$' out)" = 404
 test "$(grep -A 1 '^"Bnad 50100"' out | tail -n 1)" = '  maybe Band 50100'
