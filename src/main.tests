@@ -178,6 +178,28 @@ test "a missing file or a bad option exits with 2" with scenarios {
   })
 }
 
+test "a report that can't be written exits with 3, whether or not it has a breach" with scenarios {
+  log = "time,credit\n08:00,Ruiz\n{each("08:10", "12:00")},Ruiz\n"
+  scenarios.run(main, autostart: false, files: [("catalog.csv", station)], () => {
+    write_file("log.csv", log)
+    Stdout.flush.answer_next(:failed(:full))
+    ran = run_command("catalog.csv log.csv")
+    expect ran.exit_code == 3
+    expect ran.stderr
+      == "credit-splitter: the report is incomplete: \"standard output\": the disk is full\n"
+  })
+}
+
+test "a bad catalog stops the check, and is named by its file and line" with scenarios {
+  scenarios.run(main, autostart: false, files: [("log.csv", "time,credit\n")], () => {
+    write_file("c.csv", "artist,window\nRuiz,soon\n")
+    expect run_command("c.csv log.csv") == CommandResult {
+      exit_code: 2,
+      stderr: "credit-splitter: c.csv: line 2: the window \"soon\" {window.hint}\n",
+    }
+  })
+}
+
 // What a credit can name. `station` has the first four, and gives them `minutes` as their window.
 table Act  | name: Str           | minutes: Int | suggested: [Str] {
   ana      | "Ana Ruiz"          | 90           | []

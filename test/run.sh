@@ -33,6 +33,13 @@ diff expected out
 printf 'time,credit\n' > empty.csv
 expect_exit 0 "$PROGRAM" catalog.csv empty.csv
 
+# A report that's lost mustn't pass for a verdict, whether or not the log has a breach.
+to_full_disk() { "$@" > /dev/full; }
+for log in log.csv empty.csv; do
+  expect_exit 3 to_full_disk "$PROGRAM" catalog.csv "$log"
+  expect_text err 'the report is incomplete'
+done
+
 printf 'time,credit\n08:00,Bj\366rk\n' > latin1.csv
 expect_exit 2 "$PROGRAM" catalog.csv latin1.csv
 expect_text err 'UTF-8'
