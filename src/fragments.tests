@@ -11,6 +11,37 @@ test "what only joins names isn't a fragment" {
   expect fragments_of(each("", "-", "Simon & Garfunkel")).is_empty()
 }
 
+// The next tests write out the lists in NOTES.md, so that a change to the code's own lists shows.
+test "each joining word cuts a fragment, unless it's the first word or part of a longer one" {
+  word = each("feat", "featuring", "ft", "vs", "versus", "and", "with", "meets", "pres", "presents")
+  expect fragments_of("Zoe {word} Max") == ["Zoe", "Max"]
+  expect fragments_of("Zoe {word.upper_ascii()}. Max") == ["Zoe", "Max"]
+  expect fragments_of("Ana Ruiz {word} DJ Kol").is_empty()
+  expect fragments_of("{word} Max") == ["{word} Max"]
+  expect fragments_of("Zoe {word}o Max") == ["Zoe {word}o Max"]
+}
+
+test "w and f cut a fragment only before a slash" {
+  letter = each("w", "f", "W", "F")
+  expect fragments_of("Zoe {letter}/ Max") == ["Zoe", "Max"]
+  expect fragments_of("Zoe {letter} Max") == ["Zoe {letter} Max"]
+  expect fragments_of("Zoe {letter}") == ["Zoe {letter}"]
+}
+
+test "the joining marks cut a fragment, the inner ones are dropped at its ends, and others stay" {
+  for mark in `!"#$%&'()*+,-./:;<=>?@[\]^_{|}~×`.chars {
+    inside = fragments_of("Zoe {mark} Max")
+    around = fragments_of("{mark}Zoe{mark}")
+    if ",;&+×/|()[]".char_list().has(mark) {
+      expect inside == ["Zoe", "Max"] and around == ["Zoe"]
+    } else if `.-:'"`.char_list().has(mark) {
+      expect inside == ["Zoe {mark} Max"] and around == ["Zoe"]
+    } else {
+      expect inside == ["Zoe {mark} Max"] and around == ["{mark}Zoe{mark}"]
+    }
+  }
+}
+
 test "each unknown name is a fragment, as it was written" {
   expect fragments_of("Zoë  Park feat. Ana Ruiz, Jay-Z & \"Big Al\" (DJ Kol Remix)")
     == ["Zoë  Park", "Jay-Z", "Big Al", "Remix"]

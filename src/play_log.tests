@@ -58,3 +58,14 @@ test "a long step back in a log with no dates looks like midnight" {
   expect suspected_midnight(log_of(["2027-01-07 23:50", "2027-01-07 00:10"])) is none
   expect suspected_midnight(log_of([])) is none
 }
+
+test "a step back of just over 12 hours looks like midnight, and one of 12 doesn't" {
+  expect suspected_midnight(log_of(["20:00:01", "08:00"]))?.line == 3
+  expect suspected_midnight(log_of(["20:00", "08:00"])) is none
+}
+
+test "only the first long step back is named, and it's measured from the row just above" {
+  expect suspected_midnight(log_of(["23:00", "01:00", "23:00", "01:00"]))?.line == 3
+  expect suspected_midnight(log_of(["23:00", "12:00", "01:00"])) is none
+  expect suspected_midnight(log_of(["01:00", "23:00"])) is none
+}

@@ -1,5 +1,5 @@
-test "commas, semicolons and tabs can each separate the cells" {
-  separator = each(",", ";", "\t")
+test "commas, semicolons, tabs and bars can each separate the cells" {
+  separator = each(",", ";", "\t", "|")
   expect parse("\u{feff} Time{separator}CREDIT\r\n08:00{separator} Ana \r\n")
     == Sheet { columns: ["time", "credit"], rows: [Row { line: 2, cells: ["08:00", "Ana"] }] }
 }

@@ -25,6 +25,17 @@ test "only the three closest are suggested, each once" {
     == ["marian marian", "marion", "maria"]
 }
 
+test "one typo is allowed for every three characters" {
+  expect suggest("marxxn", ["marian"]) == ["marian"]
+  expect suggest("maxxxn", ["marian"]).is_empty()
+  expect suggest("marix", ["maria"]) == ["maria"]
+  expect suggest("marxx", ["maria"]).is_empty()
+}
+
+test "a name with a typo comes before one that the fragment could be short for" {
+  expect suggest("kol", ["kolossus", "col"]) == ["col", "kolossus"]
+}
+
 test "nothing is suggested if nothing is close" {
   expect suggest(each("metallica", "zoe", "!")).is_empty()
 }
