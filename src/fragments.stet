@@ -15,11 +15,7 @@ const joining_marks: List<Text> = [",", ";", "&", "+", "×", "/", "|", "(", ")",
 const inner_marks: List<Text> = [".", "-", ":", "'", "\""]
 
 pub fn find(credit: Str, tokens: [Token], found: [Mention]) -> List<Fragment> {
-  var is_explained = List.filled_by(tokens.size, at => joins_names(tokens, at))
-  for mention in found {
-    for at in mention.start..mention.end { is_explained[at] = true }
-  }
-
+  is_explained = explained_tokens(tokens, found)
   var fragments = List<Fragment>(), start = 0
   for end in 0..=tokens.size {
     if end < tokens.size and not is_explained[end] { continue }
@@ -30,20 +26,30 @@ pub fn find(credit: Str, tokens: [Token], found: [Mention]) -> List<Fragment> {
   fragments
 }
 
-fn joins_names(tokens: [Token], at: Size) -> Bool {
+// Says of each token whether it's part of a matched name, or only joins names.
+fn explained_tokens(tokens: [Token], found: [Mention]) -> List<Bool> {
+  var is_explained = List.filled(tokens.size, false), name_follows = false
+  for at in reverse 0..tokens.size {
+    is_matched = found.any(mention => mention.start <= at < mention.end)
+    is_joiner = not is_matched and joins_names(tokens, at, name_follows)
+    is_explained[at] = is_matched or is_joiner
+    if is_matched or not inner_marks.has(tokens[at].key) { name_follows = not is_joiner }
+  }
+
+  is_explained
+}
+
+fn joins_names(tokens: [Token], at: Size, name_follows: Bool) -> Bool {
   key = tokens[at].key
   if joining_marks.has(key) { return true }
 
   // A credit's first word has nothing to join, as in "And One".
-  if at == 0 { return false }
-  if joining_words.has(key) { return true }
-
-  next = tokens.get(at + 1) else return false
+  if tokens[..at].all(token => inner_marks.has(token.key)) { return false }
   match key {
-    "w" | "f" => next.key == "/"
+    "w" | "f" => tokens.get(at + 1)?.key == "/"
     // With no name after it, this is a name or the end of one, as in "Lil Nas X feat. Ana".
-    "x" => not joining_marks.has(next.key) and not joining_words.has(next.key)
-    else => false
+    "x" => name_follows
+    else => joining_words.has(key)
   }
 }
 

@@ -1,5 +1,5 @@
 fn fragments_of(credit: Str) -> List<Text> {
-  finder = mentions.Finder.new(["ana ruiz", "dj kol", "simon & garfunkel"])
+  finder = mentions.Finder.new(["ana ruiz", "dj kol", "simon & garfunkel", "and also"])
     else panic("the catalog is small")
   tokens = words.tokenize(credit)
   find(credit, tokens, finder.find(tokens)).map(fragment => fragment.text)
@@ -55,6 +55,19 @@ test "a joining word that has nothing to join is part of a name" {
   expect fragments_of("And One") == ["And One"]
   expect fragments_of("Lil Nas X feat. Andrew W.K.") == ["Lil Nas X", "Andrew W.K"]
   expect fragments_of(each("X", "Ana Ruiz (feat. X)", "Ana Ruiz, X, DJ Kol")) == ["X"]
+}
+
+test "a quote or a period isn't a name for a joining word to join" {
+  expect fragments_of(each(`Ana Ruiz feat. "X"`, "Ana Ruiz feat. X.")) == ["X"]
+  expect fragments_of(`"Lil Nas X" feat. Ana Ruiz`) == ["Lil Nas X"]
+  expect fragments_of("“With Honor”") == ["With Honor"]
+}
+
+test "an x cuts only if a name follows it" {
+  expect fragments_of("Lil Nas X {each("w/", "f/", "x", "&")} Ana Ruiz") == ["Lil Nas X"]
+  expect fragments_of("Ana Ruiz x X x DJ Kol") == ["X"]
+  expect fragments_of(`Zoe x "Max"`) == ["Zoe", "Max"]
+  expect fragments_of("Zoe x And Also") == ["Zoe"]
 }
 
 table Piece  | text: Str {

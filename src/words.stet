@@ -76,7 +76,7 @@ fn comparison_key(token: Str) -> Text {
 
 fn plain_punctuation(c: Char) -> Char {
   match c {
-    '‘' | '’' | 'ʼ' | '`' | '´' => '\''
+    '‘' | '’' | 'ʻ' | 'ʼ' | '`' | '´' | '′' | '＇' => '\''
     '“' | '”' | '„' => '"'
     else => if unicode.category(c) is :dash_punctuation { '-' } else { c }
   }

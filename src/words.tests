@@ -22,6 +22,21 @@ test "an apostrophe is part of a word only between letters" {
   expect pieces("'Kol'") == ["'", "Kol", "'"]
 }
 
+test "every style of apostrophe keeps a word whole, and has the same key" {
+  mark = each("'", "‘", "’", "ʻ", "ʼ", "`", "´", "′", "＇")
+  expect pieces("D{mark}Angelo") == ["D{mark}Angelo"]
+  expect key("{mark}D{mark}Angelo") == "' d'angelo"
+}
+
+test "of the ASCII characters, only letters, digits and apostrophes keep a word whole" {
+  for byte in 0..128 {
+    c = Char(u8(byte))
+    is_inner = c is 'a'..='z' | 'A'..='Z' | '0'..='9' | '\'' | '`'
+    is_gap = byte <= 32 or byte == 127
+    expect tokenize("a{c}b").size == if is_inner { 1 } else if is_gap { 2 } else { 3 }
+  }
+}
+
 test "keys ignore case, accents, spacing and typography" {
   expect key("  BEYONCÉ ") == "beyonce"
   expect key("Beyonce\u{301}") == "beyonce"
