@@ -23,6 +23,12 @@ pub fn parse(text: Str, day_starts: TimeOfDay) -> List<Entry> {
 
   var entries = List<Entry>(), earlier_style: Style? = none
   for row in log.rows {
+    if row.multiline_cells.any(cell => holds_another_row(cell, day_starts)) {
+      fail row.mistake(
+        "a quoted cell seems to run into the next row, so check this row for a stray quote"
+      )
+    }
+
     written = row.cells[time_column]
     (style, start) = parse_start(written, day_starts) else fail row.mistake(
       "the time \"{written}\" must be like 14:05, 14:05:30 or 2027-01-07 14:05"
@@ -57,6 +63,14 @@ pub fn suspected_midnight(entries: [Entry]) -> Entry? {
   }
 
   none
+}
+
+const cell_ends = ascii_set(",;\t|\r\n")
+
+// Two stray quotes, as in `"Heroes` and a later `Mix 12"`, make one valid cell of all that's
+// between them. A play that's lost in that way leaves its time in the cell.
+fn holds_another_row(cell: Str, day_starts: TimeOfDay) -> Bool {
+  cell.split_in(cell_ends).any(piece => parse_start(piece.trim(), day_starts) is not none)
 }
 
 fn parse_start(text: Str, day_starts: TimeOfDay) -> (Style, Moment)? {

@@ -44,6 +44,32 @@ test "a time that can't be read is refused" {
   expect log_of([bad]) fails Mistake { line: 2, .. }
 }
 
+test "a row that a stray quote has pulled into a cell is refused" {
+  log = each(
+    "time,credit,title\n8:00,Ana,\"Heroes\n8:10,Ana,Mix 12\"\n",
+    "time,credit,title\r8:00,Ana,\"Heroes\r8:10,Ana,Mix 12\"\r",
+    "title,time,credit\n\"Heroes,8:00,Ana\nMix 12\",8:10,Ana\n",
+    "time;credit;note\r\n2027-01-07 8:00;Ana;\"\r\n2027-01-07 8:10 ;Ana;\"\r\n",
+    "credit\ttime\n\"Ana\t8:00\nAna\"\t8:10\n",
+    "time|credit\n8:00|\"Ana\n8:10|Ana\"\n",
+  )
+  expect parse(log, TimeOfDay.from_ms_since_midnight(0)) fails Mistake {
+    line: 2,
+    message: "a quoted cell seems to run into the next row, so check this row for a stray quote",
+  }
+}
+
+test "a cell can have a line break, or a time" {
+  title = each("Live\nat 8:10", "8:10", "Intro, 8:10")
+  entries = parse("time,credit,title\n8:00,Ana,\"{title}\"\n", TimeOfDay.from_ms_since_midnight(0))
+  expect entries.map(entry => entry.title) == [title]
+}
+
+test "a time in another column doesn't count against a cell with a line break" {
+  log = "time,credit,length,note\n8:00,Ana,3:45,\"a\nb\"\n"
+  expect parse(log, TimeOfDay.from_ms_since_midnight(0)).size == 1
+}
+
 test "times in different styles are refused" {
   expect log_of(["2027-01-07 08:00", each("09:00", "2027-01-07T09:00:00Z")]) fails Mistake {
     line: 3,

@@ -5,7 +5,8 @@ import unicode
 // Something in an input file that its author has to mend.
 pub data Mistake { line: Size, message: Text }
 
-pub data Row { line: Size, cells: List<Text> }
+// `multiline_cells` repeats the cells that had a line break before they were trimmed.
+pub data Row { line: Size, cells: List<Text>, multiline_cells: List<Text> = [] }
 pub data Sheet { columns: List<Text>, rows: List<Row> }
 
 const leniency = csv.Leniency { quotes: :allow_bare, trim_around_quotes: true, allow_lone_cr: true }
@@ -31,7 +32,9 @@ fn read_rows(text: Str) -> Sheet {
   reader.rename_columns(name => unicode.trim(name).lower_ascii())
   while reader.next() {
     cells = reader.row.map(cell => copy unicode.trim(cell))
-    if cells.any(cell => not cell.is_empty()) { rows.push(Row { line: reader.line, cells }) }
+    if cells.all(cell => cell.is_empty()) { continue }
+    multiline_cells = reader.row.filter(cell => cell.has('\n') or cell.has('\r'))
+    rows.push(Row { line: reader.line, cells, multiline_cells })
   }
 
   Sheet { columns: reader.names, rows }
