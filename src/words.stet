@@ -12,24 +12,119 @@ type Kind = letter | apostrophe | symbol | space | invisible
 // A character as a person sees it, together with its accents.
 data Glyph { start: Size, end: Size, kind: Kind }
 
+spec fn is_letter_at(glyphs: [Glyph], at: Int) -> Bool {
+  0 <= at < glyphs.size and glyphs[at].kind is :letter
+}
+
+// A word is a run of letters and digits, with any apostrophes inside it.
+spec fn is_in_word(glyphs: [Glyph], at: Int) -> Bool {
+  is_letter_at(glyphs, at)
+    or (is_letter_at(glyphs, at - 1)
+      and is_letter_at(glyphs, at + 1)
+      and glyphs[at].kind is :apostrophe)
+}
+
+// Whether a cut just before `glyphs[at]` leaves every word whole.
+spec fn is_boundary(glyphs: [Glyph], at: Int) -> Bool {
+  not (is_in_word(glyphs, at - 1) and is_in_word(glyphs, at))
+}
+
+// Whether `glyphs[from..to]` has a boundary at each end, and none inside.
+spec fn is_word_or_mark(glyphs: [Glyph], from: Int, to: Int) -> Bool {
+  0 <= from < to <= glyphs.size
+    and glyphs[from].kind is not :space
+    and is_boundary(glyphs, from)
+    and is_boundary(glyphs, to)
+    and every at in from + 1..to { not is_boundary(glyphs, at) }
+}
+
+spec fn is_whole(token: Token, glyphs: [Glyph]) -> Bool {
+  any from in 0..glyphs.size {
+    any to in from + 1..=glyphs.size {
+      is_word_or_mark(glyphs, from, to)
+        and token.start == glyphs[from].start
+        and token.end == glyphs[to - 1].end
+    }
+  }
+}
+
+// Whether each word or mark that starts in `glyphs[..count]` is one of the tokens, if it has a key.
+spec fn has_every_word(tokens: [Token], text: Str, glyphs: [Glyph], count: Int) -> Bool {
+  every from in 0..count {
+    every to in from + 1..=glyphs.size {
+      if is_word_or_mark(glyphs, from, to)
+          and token_at(text, glyphs[from].start, glyphs[to - 1].end) is some(token) {
+        tokens.has(token)
+      }
+    }
+  }
+}
+
 pub fn tokenize(text: Str) -> List<Token> {
+  spec seen = visible_glyphs(text)
+
+  // Each token is one whole word or one mark, so it starts and ends on a word boundary.
+  claim every token in result {
+    is_whole(token, seen) and token_at(text, token.start, token.end) == token
+  }
+
+  claim has_every_word(result, text, seen, seen.size)
+  claim every i in 1..result.size { result[i - 1].end <= result[i].start }
+
   glyphs = visible_glyphs(text)
   var tokens = List<Token>(), at = 0
   while at < glyphs.size {
-    first = glyphs[at]
-    is_word = first.kind is :letter
-    at += 1
-    if first.kind is :space { continue }
-    while is_word and continues_word(glyphs[at..]) { at += 1 }
+    invariant is_boundary(glyphs, at)
+    invariant every token in tokens {
+      is_whole(token, glyphs) and token_at(text, token.start, token.end) == token
+    }
 
-    end = glyphs[at - 1].end
-    key = comparison_key(text[first.start..end])
+    invariant has_every_word(tokens, text, glyphs, at)
+    invariant every token in tokens { at > 0 and token.end <= glyphs[at - 1].end }
+    invariant every i in 1..tokens.size { tokens[i - 1].end <= tokens[i].start }
 
-    // Nothing is left of an accent that has no letter under it.
-    if not key.is_empty() { tokens.push(Token { start: first.start, end, key }) }
+    from = at
+    if glyphs[from].kind is :space {
+      at += 1
+      continue
+    }
+
+    at = end_of_token(glyphs, from)
+    if token_at(text, glyphs[from].start, glyphs[at - 1].end) is some(token) { tokens.push(token) }
   }
 
   tokens
+}
+
+// Returns where the word or mark that starts at `from` ends.
+fn end_of_token(glyphs: [Glyph], from: Size) -> Size {
+  proved require from < glyphs.size
+    and glyphs[from].kind is not :space
+    and is_boundary(glyphs, from)
+  claim is_word_or_mark(glyphs, from, result)
+
+  var at = from + 1
+  if glyphs[from].kind is not :letter { return at }
+  while continues_word(glyphs[at..]) {
+    invariant from < at <= glyphs.size and is_in_word(glyphs, at - 1)
+    invariant every inner in from + 1..at { not is_boundary(glyphs, inner) }
+
+    at += 1
+  }
+
+  at
+}
+
+// Returns none for an accent that has no letter under it, since nothing is left of that.
+fn token_at(text: Str, start: Size, end: Size) -> Token? {
+  claim if result is some(token) {
+    token.start == start and token.end == end and token.key == comparison_key(text[start..end])
+  }
+
+  claim (result is none) == comparison_key(text[start..end]).is_empty()
+
+  key = comparison_key(text[start..end])
+  if key.is_empty() { none } else { Token { start, end, key } }
 }
 
 // Two texts have the same key if they differ only in case, accents, spacing, or the style of their
@@ -46,6 +141,12 @@ fn continues_word(rest: [Glyph]) -> Bool {
 }
 
 fn visible_glyphs(text: Str) -> List<Glyph> {
+  claim every i in 0..result.size {
+    every j in 0..i { result[j].end <= result[i].start }
+  }
+
+  claim every glyph in result { glyph.start < glyph.end }
+
   var glyphs = List<Glyph>(), start = 0
   for grapheme in unicode.graphemes(text) {
     end = start + grapheme.size
