@@ -6,18 +6,37 @@ import ./words { Token }
 // catalog, and `length` is how many characters it has, not counting spaces.
 pub data Mention { start: Size, end: Size, artist: Size, length: Size } where start < end
 
-pub type Finder { searcher: multi_search.Searcher, lengths: List<Size> }
+pub type Finder { searcher: multi_search.Searcher, pub readonly keys: [Text] }
 
 // Returns none if there are too many names for the searcher's tables.
 pub fn Finder.new(keys: [Text]) -> Finder? {
+  claim if result is some(finder) { finder.keys == keys }
+
   needles = keys.map(key => padded(key))
   searcher =
     try multi_search.compile(needles.map(needle => needle.bytes), :overlapping, ignore_case: false)
-  Finder { searcher, lengths: keys.map(key => key.replace(" ", "").char_count()) }
+  Finder { searcher, keys }
+}
+
+// Whether the mention's tokens are exactly its artist's name, and its length is that name's.
+pub spec fn is_genuine(mention: Mention, tokens: [Token], keys: [Text]) -> Bool {
+  mention.end <= tokens.size
+    and mention.artist < keys.size
+    and words.is_key_of(keys[mention.artist], tokens[mention.start..mention.end])
+    and mention.length == utf8_chars(keys[mention.artist]).count(c => c != ' ')
 }
 
 // Returns the names that count, from left to right.
-pub fn Finder.find(self, tokens: [Token]) -> List<Mention> { keep_longest(@occurrences(tokens)) }
+pub fn Finder.find(self, tokens: [Token]) -> List<Mention> {
+  claim every mention in result { is_genuine(mention, tokens, @keys) }
+  claim every i in 0..result.size {
+    every j in 0..i { result[j].end <= result[i].start }
+  }
+
+  claim every mention in @occurrences(tokens) { is_kept_or_beaten(mention, result) }
+
+  keep_longest(@occurrences(tokens))
+}
 
 // With a space on each side of every token, a name can only be found on whole tokens.
 fn padded(key: Str) -> Text { " {key} " }
@@ -25,29 +44,46 @@ fn padded(key: Str) -> Text { " {key} " }
 // Returns every place where a name occurs, including those that overlap. The searcher's own
 // `:longest` won't do, since it takes a short name over a longer one that starts later.
 fn Finder.occurrences(self, tokens: [Token]) -> List<Mention> {
+  claim every mention in result { is_genuine(mention, tokens, @keys) }
+
   // This has the offset of the space before each token, and of the one after the last.
   var spaces: List<Int> = [0]
   for at, token in tokens { spaces.push(spaces[at] + token.key.size + 1) }
 
   var found = List<Mention>()
   @searcher.each_end(padded(words.key_of(tokens)).bytes, (end, artist) => {
+    invariant every mention in found { is_genuine(mention, tokens, @keys) }
+
     start = end - @searcher.needle_size(artist)
-    found.push(Mention {
-      start: spaces.partition_point(space => space < start),
-      end: spaces.partition_point(space => space < end - 1),
-      artist,
-      length: @lengths[artist],
-    })
+    found.push(
+      @checked_mention(
+        tokens,
+        start: spaces.partition_point(space => space < start),
+        end: spaces.partition_point(space => space < end - 1),
+        artist,
+      )
+    )
   })
 
   found
+}
+
+// Nothing is proved about the searcher's overlapping matches, so each is compared with the name.
+fn Finder.checked_mention(self, tokens: [Token], start: Size, end: Size, artist: Size) -> Mention {
+  claim is_genuine(result, tokens, @keys)
+
+  key = @keys[artist]
+  if words.key_of(tokens[start..end]) != key { panic("the searcher only finds whole names") }
+  Mention { start, end, artist, length: key.char_list().count(c => c != ' ') }
 }
 
 spec fn are_apart(a: Mention, b: Mention) -> Bool { a.end <= b.start or b.end <= a.start }
 
 spec fn is_kept_or_beaten(mention: Mention, kept: [Mention]) -> Bool {
   kept.has(mention) or any winner in kept {
-    not are_apart(winner, mention) and winner.length >= mention.length
+    not are_apart(winner, mention)
+      and (winner.length > mention.length
+        or (winner.length == mention.length and winner.start <= mention.start))
   }
 }
 
@@ -60,7 +96,11 @@ fn keep_longest(found: [Mention]) -> List<Mention> {
     every j in 0..i { are_apart(result[i], result[j]) }
   }
 
-  // A name is only left out for one that overlaps it and is at least as long.
+  claim every i in 0..result.size {
+    every j in 0..i { result[j].start <= result[i].start }
+  }
+
+  // A name is only left out for one that overlaps it, and is longer, or as long and no later.
   claim every mention in found { is_kept_or_beaten(mention, result) }
 
   longest_first = found.sorted_by(each => (-each.length, each.start))

@@ -43,11 +43,14 @@ test "a name can hold punctuation and joining words" {
     == ["Earth, Wind & Fire", "AC/DC", "!!!", "P!nk"]
 }
 
-// Each word is part of the next, so a match that ignored word boundaries would show.
+// Each word is part of the next, so a match that ignored word boundaries would show. The others
+// have more bytes than characters, or are a mark.
 table Word | text: Str {
   a        | "a"
   ab       | "ab"
   bab      | "bab"
+  cyrillic | "жab"
+  mark     | "×"
 }
 
 fn spelled(phrase: [Word]) -> Text { phrase.map(word => word.text).join(" ") }
@@ -68,7 +71,8 @@ fn model(credit: [Word], names: [List<Word>]) -> List<Text> {
       }
     }
 
-    (start, name) = fits.min_by(fit => (-fit.1.sum(word => word.text.size), fit.0)) else break
+    (start, name) =
+      fits.min_by(fit => (-fit.1.sum(word => word.text.char_count()), fit.0)) else break
     for at in start..start + name.size { is_free[at] = false }
     chosen.push((start, spelled(name)))
   }
@@ -82,4 +86,30 @@ test "the names are those that a slow search finds" (credit: List<Word>, phrases
   var names: List<List<Word>> = [[:ab, :a]]
   for phrase in phrases { names.push_unique(phrase) }
   expect names_in(spelled(credit), names.map(name => spelled(name))) == model(credit, names)
+}
+
+// The searcher uses other tables for more than 64 names.
+test "every name is found, wherever it is, in a catalog of every short phrase" (
+  credit: List<Word>,
+) {
+  var names = List<Text>()
+  for a in Word.all {
+    names.push(spelled([a]))
+    for b in Word.all {
+      names.push(spelled([a, b]))
+      for c in Word.all { names.push(spelled([a, b, c])) }
+    }
+  }
+
+  var expected = List<(Int, Int, Text)>()
+  for start in 0..credit.size {
+    for end in start + 1..=min(start + 3, credit.size) {
+      expected.push((start, end, spelled(credit[start..end])))
+    }
+  }
+
+  finder = Finder.new(names) else panic("the catalog is small")
+  found = finder.occurrences(words.tokenize(spelled(credit)))
+  expect found.map(each => (Int(each.start), Int(each.end), copy names[each.artist])).sorted()
+    == expected
 }

@@ -129,7 +129,15 @@ fn token_at(text: Str, start: Size, end: Size) -> Token? {
 
 // Two texts have the same key if they differ only in case, accents, spacing, or the style of their
 // quotes and dashes.
-pub fn key_of(tokens: [Token]) -> Text { tokens.map(token => token.key).join(" ") }
+pub fn key_of(tokens: [Token]) -> Text {
+  claim is_key_of(result, tokens)
+
+  tokens.map(token => token.key).join(" ")
+}
+
+pub spec fn is_key_of(key: Str, tokens: [Token]) -> Bool {
+  key == tokens.map(token => token.key).join(" ")
+}
 
 // An apostrophe between letters is part of the word, as in D'Angelo.
 fn continues_word(rest: [Glyph]) -> Bool {
