@@ -1,11 +1,11 @@
 // Checks a play log against a catalog.
 import ./catalog { Artist, Catalog }
 import ./fragments
-import ./mentions { Finder }
+import ./mentions { Finder, Mention }
 import ./play_log { Entry }
 import ./separation { Breach, Play }
 import ./suggestions { Suggester }
-import ./words
+import ./words { Token }
 
 // A fragment that matches no catalog name, as it was first written, and the log's lines that have
 // it.
@@ -16,16 +16,82 @@ pub data Audit { plays: List<Play>, breaches: List<Breach>, unmatched: List<Unma
 
 pub data CatalogTooLarge {}
 
+spec fn is_mention_of(mention: Mention, artist: Artist, station: Catalog) -> Bool {
+  station.artists.get(mention.artist) == artist
+}
+
+// Whether `artists` has the artist of each mention, once, and nobody else.
+spec fn are_artists_of(artists: [Artist], found: [Mention], station: Catalog) -> Bool {
+  found.all(mention => artists.any(artist => is_mention_of(mention, artist, station)))
+    and artists.all(artist => found.any(mention => is_mention_of(mention, artist, station)))
+    and every i in 0..artists.size { not artists[..i].has(artists[i]) }
+}
+
+// Whether some run of whole words and marks is the artist's name.
+spec fn is_named_in(tokens: [Token], artist: Artist, station: Catalog) -> Bool {
+  any mention: Mention {
+    is_mention_of(mention, artist, station) and mentions.is_genuine(mention, tokens, station.keys)
+  }
+}
+
+fn artists_of(found: [Mention], station: Catalog) -> List<Artist> {
+  claim are_artists_of(result, found, station)
+
+  var artists = List<Artist>()
+  for at, mention in found {
+    invariant are_artists_of(artists, found[..at], station)
+
+    artists.push_unique(station.artists[mention.artist])
+  }
+
+  artists
+}
+
 pub fn run(station: Catalog, entries: [Entry]) -> Audit {
+  claim fails == (Finder.new(station.keys) is none)
+
+  // Each entry becomes one play.
+  claim if succeeds {
+    is_permutation(result.plays.map(play => play.entry), entries)
+  }
+
+  // A play has just the artists that were matched in its own credit.
+  claim if succeeds and Finder.new(station.keys) is some(names) {
+    every play in result.plays {
+      are_artists_of(play.artists, names.find(words.tokenize(play.entry.credit)), station)
+    }
+  }
+
+  // Nobody is counted for a play whose credit doesn't name them.
+  claim if succeeds {
+    every play in result.plays {
+      every artist in play.artists {
+        is_named_in(words.tokenize(play.entry.credit), artist, station)
+      }
+    }
+  }
+
+  // The breaches are those of these plays: none is false, missed or repeated.
+  claim if succeeds { separation.are_breaches_of(result.breaches, result.plays) }
+
   finder = Finder.new(station.keys) else fail CatalogTooLarge {}
   suggester = Suggester.new(station.keys)
   var plays = List<Play>(), unmatched = Map<Text, Unmatched>()
-  for entry in entries {
+  for at, entry in entries {
+    invariant every play in plays {
+      every artist in play.artists {
+        is_named_in(words.tokenize(play.entry.credit), artist, station)
+      }
+    }
+
+    invariant plays.map(play => play.entry) == entries[..at]
+    invariant every play in plays {
+      are_artists_of(play.artists, finder.find(words.tokenize(play.entry.credit)), station)
+    }
+
     tokens = words.tokenize(entry.credit)
     found = finder.find(tokens)
-    var artists = List<Artist>()
-    for mention in found { artists.push_unique(station.artists[mention.artist]) }
-    plays.push(Play { entry, artists })
+    plays.push(Play { entry, artists: artists_of(found, station) })
 
     for fragment in fragments.find(entry.credit, tokens, found) {
       edit listed = unmatched.get_or_insert_by(fragment.key, () => Unmatched {

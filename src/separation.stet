@@ -41,6 +41,17 @@ spec fn comes_before(a: Breach, b: Breach) -> Bool {
   a.first < b.first or (a.first == b.first and a.second < b.second)
 }
 
+// The three claims of `find_breaches`, for callers to pass on.
+pub spec fn are_breaches_of(breaches: [Breach], plays: [Play]) -> Bool {
+  (every breach in breaches { is_real(breach, plays) })
+    and (every first in 0..plays.size {
+      every second in first + 1..plays.size { covers_pair(breaches, plays, first, second) }
+    })
+    and every i in 0..breaches.size {
+      every j in 0..i { comes_before(breaches[j], breaches[i]) }
+    }
+}
+
 pub fn find_breaches(plays: [Play]) -> List<Breach> {
   proved require every i in 0..plays.size {
     every j in 0..i { plays[j].entry.start <= plays[i].entry.start }
