@@ -13,31 +13,80 @@ const leniency = csv.Leniency { quotes: :allow_bare, trim_around_quotes: true, a
 
 // Headings are put in lower case, cells are trimmed, and rows that hold nothing are left out.
 pub fn parse(text: Str) -> Sheet {
-  read_rows(text) catch e { fail Mistake { line: e.line, message: explain(e.kind) } }
+  claim if succeeds {
+    read_table(as_strict_csv(text), separator_of(text)) returns raw
+      and result.columns == raw.columns
+      and result.rows == raw.rows.filter(row => not is_blank(row)).map(row => trimmed(row))
+  }
+
+  raw = read_table(as_strict_csv(text), separator_of(text)) catch e {
+    fail Mistake { line: e.line, message: explain(e.kind) }
+  }
+
+  Sheet {
+    columns: raw.columns,
+    rows: raw.rows.filter(row => not is_blank(row)).map(row => trimmed(row)),
+  }
 }
 
 pub fn Sheet.column(self, name: Str) -> Size {
+  claim succeeds == @columns.has(name)
+  claim if succeeds { @columns.get(result) == name }
+
   @columns.find_where(column => column == name)
     else fail Mistake { line: 1, message: "the first row needs a column named \"{name}\"" }
 }
 
 pub fn Row.mistake(self, message: Str) -> Mistake { Mistake { line: @line, message } }
 
-fn read_rows(text: Str) -> Sheet {
-  // Only the headings say what the separator is, since names are full of commas and semicolons.
+// Only the headings say what the separator is, since names are full of commas and semicolons.
+fn separator_of(text: Str) -> csv.Separator {
   (headings, _) = text.trim_start().cut('\n')
-  separator = csv.guess_separator(headings)
-  repaired = csv.repair(text, separator, leniency)
-  var reader = csv.named_reader(repaired, separator), rows = List<Row>()
+  csv.guess_separator(headings)
+}
+
+fn as_strict_csv(text: Str) -> Text { csv.repair(text, separator_of(text), leniency) }
+
+// Returns the rows as they're written, including those whose cells are all blank.
+fn read_table(text: Str, separator: csv.Separator) -> Sheet {
+  spec records = csv.table_of(csv.without_bom(text, true), separator)
+
+  // Each record below the headings becomes one row, with the same cells.
+  claim if succeeds {
+    csv.has_same_cells(result.rows.map(row => row.cells), records[min(1, records.size)..])
+  }
+
+  var reader = csv.named_reader(text, separator), rows = List<Row>()
+  proof csv.table_splits_at_first_record(reader.names, csv.without_bom(text, true), separator)
   reader.rename_columns(name => unicode.trim(name).lower_ascii())
+  spec body = records[min(1, records.size)..]
   while reader.next() {
-    cells = reader.row.map(cell => copy unicode.trim(cell))
-    if cells.all(cell => cell.is_empty()) { continue }
-    multiline_cells = reader.row.filter(cell => cell.has('\n') or cell.has('\r'))
-    rows.push(Row { line: reader.line, cells, multiline_cells })
+    invariant not reader.is_exact() and reader.separator_byte() == separator
+    invariant rows.size <= body.size
+      and csv.table_of(reader.remaining(), separator) == body[rows.size..]
+    invariant csv.has_same_cells(rows.map(row => row.cells), body[..rows.size])
+
+    rows.push(Row { line: reader.line, cells: reader.row })
   }
 
   Sheet { columns: reader.names, rows }
+}
+
+fn is_blank(row: Row) -> Bool {
+  claim result == every cell in row.cells { unicode.trim(cell) == "" }
+
+  row.cells.all(cell => unicode.trim(cell).is_empty())
+}
+
+fn trimmed(row: Row) -> Row {
+  claim result.line == row.line and result.cells.size == row.cells.size
+  claim every i in 0..row.cells.size { result.cells[i] == unicode.trim(row.cells[i]) }
+
+  Row {
+    line: row.line,
+    cells: row.cells.map(cell => copy unicode.trim(cell)),
+    multiline_cells: row.cells.filter(cell => cell.has('\n') or cell.has('\r')),
+  }
 }
 
 fn explain(kind: csv.ErrorKind) -> Text {
