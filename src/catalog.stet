@@ -1,5 +1,5 @@
 // The station's artists, each with a separation window.
-import ./sheet { Mistake, Row }
+import ./sheet { Mistake, Row, Sheet }
 import ./window { Window }
 import ./words
 
@@ -9,8 +9,42 @@ pub data Artist { name: Text, window: Window }
 pub type Catalog { pub readonly artists: List<Artist>, pub readonly keys: List<Text> }
   where artists.size == keys.size
 
+// Whether the row has this key's name, and gives it this window.
+spec fn lists(listing: Sheet, row: Row, key: Text, length: Window, default_window: Window) -> Bool {
+  listing.cell(row, "artist") is some(name)
+    and words.name_key(name) == key
+    and if listing.cell(row, "window") is some(cell) and cell != "" {
+      Window.read(cell) == length
+    } else {
+      length == default_window
+    }
+}
+
 // An artist whose row gives no window gets `default_window`.
 pub fn parse(text: Str, default_window: Window) -> Catalog {
+  // Unless the whole catalog is refused, each row's artist is in it, with that row's window.
+  claim if succeeds {
+    sheet.parse(text) returns read and every row in read.rows {
+      any i in 0..result.keys.size {
+        lists(read, row, result.keys[i], result.artists[i].window, default_window)
+      }
+    }
+  }
+
+  claim if succeeds {
+    sheet.parse(text) returns read and every artist in result.artists {
+      any row in read.rows { read.cell(row, "artist") == artist.name }
+    }
+  }
+
+  claim if succeeds {
+    every i in 0..result.keys.size {
+      result.keys[i] == words.name_key(result.artists[i].name)
+        and result.keys[i] != ""
+        and not result.keys[..i].has(result.keys[i])
+    }
+  }
+
   listing = sheet.parse(text)
   name_column = listing.column("artist")
 
@@ -18,9 +52,19 @@ pub fn parse(text: Str, default_window: Window) -> Catalog {
   window_column: Size? = if listing.columns.size > 1 { listing.column("window") } else { none }
 
   var by_key = Map<Text, Artist>()
-  for row in listing.rows {
+  for at, row in listing.rows {
+    invariant every done in listing.rows[..at] {
+      any key, artist in by_key { lists(listing, done, key, artist.window, default_window) }
+    }
+
+    invariant every key, artist in by_key {
+      key == words.name_key(artist.name)
+        and key != ""
+        and any source in listing.rows { listing.cell(source, "artist") == artist.name }
+    }
+
     name = row.cells[name_column]
-    key = words.key_of(words.tokenize(name))
+    key = words.name_key(name)
     if key.is_empty() { fail row.mistake("the artist's name is missing") }
 
     artist = Artist { name, window: own_window(row, window_column) else default_window }

@@ -1,6 +1,6 @@
 // The log of what was played, and when.
 import time { TimeOfDay }
-import ./sheet
+import ./sheet { Row, Sheet }
 
 // `time` is as the log writes it. `start` is only for comparing with other entries of the same log,
 // since it may have a made-up date or time zone.
@@ -13,16 +13,35 @@ table Style | description: Str {
   zoned     | "a UTC offset"
 }
 
+spec fn is_entry_of(entry: Entry, row: Row, log: Sheet, day_starts: TimeOfDay) -> Bool {
+  entry.line == row.line
+    and log.cell(row, "time") == entry.time
+    and log.cell(row, "credit") == entry.credit
+    and entry.title == (log.cell(row, "title") else "")
+    and parse_start(entry.time, day_starts) is some((_, start))
+    and entry.start == start
+}
+
 // Returns the entries in the order of their rows. A time with no date that's earlier than
 // `day_starts` is taken to be after midnight.
 pub fn parse(text: Str, day_starts: TimeOfDay) -> List<Entry> {
+  // Unless the whole log is refused, each row becomes one entry. None is skipped.
+  claim if succeeds {
+    sheet.parse(text) returns read
+      and result.size == read.rows.size
+      and every i in 0..result.size { is_entry_of(result[i], read.rows[i], read, day_starts) }
+  }
+
   log = sheet.parse(text)
   time_column = log.column("time")
   credit_column = log.column("credit")
   title_column = log.columns.find_where(column => column == "title")
 
   var entries = List<Entry>(), earlier_style: Style? = none
-  for row in log.rows {
+  for at, row in log.rows {
+    invariant entries.size == at
+    invariant every i in 0..at { is_entry_of(entries[i], log.rows[i], log, day_starts) }
+
     if row.multiline_cells.any(cell => holds_another_row(cell, day_starts)) {
       fail row.mistake(
         "a quoted cell seems to run into the next row, so check this row for a stray quote"

@@ -39,6 +39,22 @@ test "a time before the start of the day is after midnight" {
   expect gap("00:10", "23:50") == 24h - 20m
 }
 
+type SecondOfDay = Int where 0 <= it < 86_400
+
+fn written_clock(seconds: SecondOfDay) -> Text {
+  "{seconds / 3600}:{(seconds / 60 % 60).zero_pad(2)}:{(seconds % 60).zero_pad(2)}"
+}
+
+test "any two times are as far apart as their distances from the start of the day" (
+  first: SecondOfDay,
+  second: SecondOfDay,
+  day_starts: SecondOfDay,
+) {
+  seconds = (second - day_starts).floor_mod(86_400) - (first - day_starts).floor_mod(86_400)
+  starts = written_clock(day_starts).pad_start(8, '0')
+  expect gap(written_clock(first), written_clock(second), starts) == 1s * seconds
+}
+
 test "a time that can't be read is refused" {
   bad = each("", "24:00", "8:60", "8", "8:00 PM", "2027-02-30 08:00", "2027-01-07")
   expect log_of([bad]) fails Mistake { line: 2, .. }

@@ -31,10 +31,15 @@ pub fn parse(text: Str) -> Sheet {
 
 pub fn Sheet.column(self, name: Str) -> Size {
   claim succeeds == @columns.has(name)
-  claim if succeeds { @columns.get(result) == name }
+  claim if succeeds { @columns.find_where(column => column == name) == result }
 
   @columns.find_where(column => column == name)
     else fail Mistake { line: 1, message: "the first row needs a column named \"{name}\"" }
+}
+
+// What the row has under this heading.
+pub spec fn Sheet.cell(self, row: Row, name: Str) -> Text? {
+  row.cells.get(try @columns.find_where(column => column == name))
 }
 
 pub fn Row.mistake(self, message: Str) -> Mistake { Mistake { line: @line, message } }

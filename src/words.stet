@@ -135,6 +135,8 @@ pub fn key_of(tokens: [Token]) -> Text {
   tokens.map(token => token.key).join(" ")
 }
 
+pub fn name_key(name: Str) -> Text { key_of(tokenize(name)) }
+
 pub spec fn is_key_of(key: Str, tokens: [Token]) -> Bool {
   key == tokens.map(token => token.key).join(" ")
 }
