@@ -40,6 +40,17 @@ fn load<T: Owned>(file: cli.File, parse: fn(Str) -> T fails sheet.Mistake) -> T 
 
 // Returns whether the log has any breach.
 fn run(options: Options) -> Bool {
+  // The audit is of all that was read, and the report is of that audit.
+  claim before audit.run(checked_against, checked_entries) {
+    (last catalog.parse returned parsed and identical(parsed, checked_against))
+      and last play_log.parse returned logged
+      and logged == checked_entries
+  }
+
+  claim before report.write(reported, _, _) {
+    last audit.run returned audited and identical(audited, reported)
+  }
+
   station = load(options.catalog, text => catalog.parse(text, options.window))
   entries = load(options.log, text => play_log.parse(text, options.day_starts))
   if play_log.suspected_midnight(entries) is some(entry) {
@@ -64,6 +75,16 @@ fn run(options: Options) -> Bool {
 fn print_message(message: Str) { Log.line("credit-splitter: {system.unquoted_line(message)}") }
 
 fn main() -> u8 {
+  // The codes 0 and 1 are verdicts, and are only given after the whole report has been written.
+  claim if cli.report never called and result <= 1 {
+    (io.with_stdout returned _)
+      and (report.write returned _)
+      and last audit.run returned audited
+      and (result == 0) == audited.breaches.is_empty()
+  }
+
+  claim if io.with_stdout failed _ { result == 3 }
+
   options = cli.read<Options>("credit-splitter") catch e { return cli.report(e) }
   has_breaches = run(options) catch failure {
     :bad_input(message) | :write_failed(message) = failure
