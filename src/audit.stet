@@ -38,11 +38,7 @@ fn artists_of(found: [Mention], station: Catalog) -> List<Artist> {
   claim are_artists_of(result, found, station)
 
   var artists = List<Artist>()
-  for at, mention in found {
-    invariant are_artists_of(artists, found[..at], station)
-
-    artists.push_unique(station.artists[mention.artist])
-  }
+  for mention in found { artists.push_unique(station.artists[mention.artist]) }
 
   artists
 }

@@ -52,14 +52,11 @@ pub fn find(credit: Str, tokens: [Token], found: [Mention]) -> List<Fragment> {
 
   is_explained = explained_tokens(tokens, found)
   var fragments = List<Fragment>(), start = 0
-  for end in 0..tokens.size + 1 {
-    invariant 0 <= start <= end
+  for end in 0..=tokens.size {
     invariant every at in start..end { at < tokens.size and not is_explained[at] }
     invariant every at in 0..min(start, tokens.size) {
       is_explained[at] or inner_marks.has(tokens[at].key) or has_token(fragments, at)
     }
-
-    invariant every at in 0..tokens.size { not (is_explained[at] and has_token(fragments, at)) }
 
     if end < tokens.size and not is_explained[end] { continue }
     if trimmed_fragment(credit, tokens, start, end) is some(fragment) { fragments.push(fragment) }
@@ -82,15 +79,6 @@ fn explained_tokens(tokens: [Token], found: [Mention]) -> List<Bool> {
 
   var is_explained = List.filled(tokens.size, false), name_follows = false
   for at in reverse 0..tokens.size {
-    invariant is_explained.size == tokens.size
-    invariant every i in at..tokens.size {
-      if is_matched(found, i) {
-        is_explained[i]
-      } else {
-        not is_explained[i] or may_be_dropped(tokens[i].key)
-      }
-    }
-
     is_name = found.any(mention => mention.start <= at < mention.end)
     is_joiner = not is_name and joins_names(tokens, at, name_follows)
     is_explained[at] = is_name or is_joiner

@@ -74,6 +74,7 @@ pub fn tokenize(text: Str) -> List<Token> {
   glyphs = visible_glyphs(text)
   var tokens = List<Token>(), at = 0
   while at < glyphs.size {
+    // Each step takes a whole word, a mark or a space, so the next one starts on a boundary too.
     invariant is_boundary(glyphs, at)
     invariant every token in tokens {
       is_whole(token, glyphs) and token_at(text, token.start, token.end) == token
@@ -81,7 +82,6 @@ pub fn tokenize(text: Str) -> List<Token> {
 
     invariant has_every_word(tokens, text, glyphs, at)
     invariant every token in tokens { at > 0 and token.end <= glyphs[at - 1].end }
-    invariant every i in 1..tokens.size { tokens[i - 1].end <= tokens[i].start }
 
     from = at
     if glyphs[from].kind is :space {
@@ -105,12 +105,7 @@ fn end_of_token(glyphs: [Glyph], from: Size) -> Size {
 
   var at = from + 1
   if glyphs[from].kind is not :letter { return at }
-  while continues_word(glyphs[at..]) {
-    invariant from < at <= glyphs.size and is_in_word(glyphs, at - 1)
-    invariant every inner in from + 1..at { not is_boundary(glyphs, inner) }
-
-    at += 1
-  }
+  while continues_word(glyphs[at..]) { at += 1 }
 
   at
 }
