@@ -1,6 +1,5 @@
 fn names_in(credit: Str, names: [Text]) -> List<Text> {
-  finder = Finder.new(names.map(name => words.key_of(words.tokenize(name))))
-    else panic("the catalog is small")
+  finder = Finder.new(names.map(name => words.name_key(name))) else panic("the catalog is small")
   finder.find(words.tokenize(credit)).map(mention => names[mention.artist])
 }
 
@@ -41,6 +40,11 @@ test "a name can hold punctuation and joining words" {
   names: List<Text> = ["Earth", "Earth, Wind & Fire", "AC/DC", "!!!", "P!nk"]
   expect names_in("Earth,Wind & Fire/AC/DC feat. !!! & P!NK", names)
     == ["Earth, Wind & Fire", "AC/DC", "!!!", "P!nk"]
+}
+
+test "any name is found in a credit that's just that name" (name: Text) {
+  if words.name_key(name).is_empty() { return }  // The catalog refuses such a name.
+  expect names_in(name, [name]) == [name]
 }
 
 // Each word is part of the next, so a match that ignored word boundaries would show. The others
