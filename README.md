@@ -33,18 +33,26 @@ Both files are CSV in UTF-8, with headings in the first row.
 | `--credits` | First lists every play, with the artists that were found in its credit. |
 
 It exits with 0 if there's no breach, 1 if there is, 2 for a bad file or option, and 3 if the report
-couldn't be written. A fragment never counts as an artist, so read that list even after a 0.
+couldn't be written. A closed pipe, as after `| head`, ends it quietly with 141. A fragment never
+counts as an artist, so read that list even after a 0.
 
 ## What's proved and what's tested
-**Proved:**
-- Of the places where catalog names were found in a credit, those that count never overlap, so a
-  name inside a longer matched name isn't counted again. One is only passed over for an overlapping
-  name that's at least as long.
-- Given each play's start and artists, a breach is found exactly when two plays share an artist and
-  start closer together than that artist's window. Each pair is found once, with every such artist.
+The proofs cover runs that finish. They don't rule out a crash, or the refusal of a good file.
 
-**Only tested:** finding and measuring the names in a credit, including that they start and end on
-word boundaries; reading the files, times and windows; giving each play the artists that were
-matched; the fragments and suggestions; and the printed report. The matching, the count of typos,
-and the whole path from the files to the breaches are also compared with slow, plain models on
-generated input. One script runs 100,000 names against 40,000 plays.
+| Step | Proved | Only tested |
+|-|-|-|
+| Reading the files | Unless a file is refused, no CSV record below its headings is skipped, except one whose cells are all blank. Each row of the log keeps its own time, credit and title. Each row of the catalog has its artist listed, with that row's window or else the default, and nobody else is listed. | Guessing the separator, accepting stray quotes, and noticing a row that they've swallowed. Reading headings, line numbers, and what a time or a window means. Which files are refused. |
+| Words | A name or a credit is cut into whole words and single marks, never inside a word. None is lost, unless nothing is left of it once accents are ignored. | Which characters are letters, apostrophes, spaces or invisible. Ignoring case, accents and typography. |
+| Names | The names that count in a credit start and end on word boundaries, and never overlap, so a name inside a longer one isn't counted again. A name that the search found is only passed over for an overlapping one that's longer, or as long and starts no later. Length is the name's number of characters, without spaces. | That the search finds every place where a name occurs. |
+| Plays | Each row of the log becomes one play, which has the artists that were matched in its own credit, once each, and no others. | |
+| Breaches | A breach is found exactly when two of those plays share an artist and start closer together than that artist's window. Each pair is found once, with every such artist. | |
+| Fragments | Every word or mark of a credit that's in no matched name is in a fragment, unless it's one of those that can join names or be dropped at a fragment's ends. No part of a matched name is in one. | Which words and marks those are, and when they cut. Gathering the fragments of the whole log, and the suggestions. |
+| The result | The check is given all the rows that were read, and the report is given its result. A check only exits with 0 or 1 after the report has been written, and with 0 just if it found no breach. If writing fails, it exits with 3. | What the report says. The options, the warning about midnight, and the exit code 2. |
+
+**Checked on every run:** each match that the search reports is compared with its catalog name, word
+for word, and the program crashes if they differ. The proofs about names rely on that check to know
+that the words at that place are the name.
+
+The matching, the count of typos, the path from the files to the breaches, and the whole printed
+report with its exit code are also compared with slow, plain models on generated input. One script
+runs 100,000 names against 40,000 plays, and another writes the report to a full disk.
