@@ -34,3 +34,12 @@ test "a row needs a name, and a window that can be read" {
 test "a catalog with no artists is refused" {
   expect windows(each("", "artist\n", "Ana Ruiz\nDJ Kol\n")) fails Mistake { line: 1, .. }
 }
+
+test "an artist that stray quotes have pulled into a cell isn't lost" {
+  listing = each(
+    "artist,window,genre\nZoe,90,\"\nKol,90,\"\n",
+    "artist,window\n\"Weird Al,90\nKol,90\nMix 12\",90\n",
+    "artist\n\"Weird Al\nKol\nMix 12\"\n",
+  )
+  expect windows(listing) fails Mistake { line: 2, .. }
+}

@@ -75,6 +75,14 @@ test "a row that a stray quote has pulled into a cell is refused" {
   }
 }
 
+test "a row is refused if it's been pulled into a heading, or has a time that can't be read" {
+  midnight = TimeOfDay.from_ms_since_midnight(0)
+  in_heading = "time,credit,\"note\n8:00,Ana,Mix 12\"\n8:10,Ana,\n"
+  expect parse(in_heading, midnight) fails Mistake { line: 1, .. }
+  bad_time = "time,credit,title\n8:00,Ana,\"Heroes\n8.10,Ana,Mix 12\"\n"
+  expect parse(bad_time, midnight) fails Mistake { line: 2, .. }
+}
+
 test "a cell can have a line break, or a time" {
   title = each("Live\nat 8:10", "8:10", "Intro, 8:10")
   entries = parse("time,credit,title\n8:00,Ana,\"{title}\"\n", TimeOfDay.from_ms_since_midnight(0))
