@@ -27,3 +27,35 @@ test "a column is found by its name" {
   expect sheet.column("c") fails Mistake { line: 1, .. }
   expect parse("").column("a") fails Mistake { line: 1, .. }
 }
+
+// How a cell may be typed by someone who isn't thinking of CSV.
+type Typed = plain | opening_quote | closing_quote | ditto
+type Width = Int where 1 <= it <= 3
+type Grid = List<[Typed; 3]> where 1 <= it.size <= 5
+
+fn Typed.text(self, word: Str) -> Text {
+  match self {
+    :plain => word
+    :opening_quote => "\"{word}"
+    :closing_quote => "{word}\""
+    :ditto => "\""
+  }
+}
+
+test "whatever its stray quotes, a file is refused or has no two lines in one row" (
+  grid: Grid,
+  width: Width,
+) {
+  separator = each(",", "\t")
+  var text = ""
+  for line, cells in grid {
+    typed = List.filled_by(width, column => cells[column].text("<{line}>{column}"))
+    text.add("{typed.join(separator)}\n")
+  }
+
+  read = parse(text) catch Mistake(_) { return }
+  for cells in [read.columns] + read.rows.map(row => row.cells) {
+    has_line = List.filled_by(grid.size, line => cells.any(cell => cell.contains("<{line}>")))
+    expect has_line.count(has => has) <= 1
+  }
+}
