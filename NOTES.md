@@ -33,8 +33,9 @@
   is one with no artists.
 - Cells can be separated by commas, semicolons, tabs or bars. Headings can be in any case, and other
   columns are ignored. Empty rows are left out, and a play may have an empty credit.
-- A quoted cell can have line breaks. But if one in the log also has a time that stands alone between
-  separators or line breaks, the log is refused, since a stray quote has probably swallowed a row.
+- A quoted cell can have line breaks, unless it looks as if stray quotes have swallowed a row. So a
+  file is refused if two lines of one row each have as many separators as the line of headings. A
+  log is also refused if such a cell has a time that stands alone between separators or line breaks.
 - A log that mixes times with and without a date, or with and without a UTC offset, is refused.
 - In a log with no dates, the first time that's over 12 hours before the row above gets a warning
   about `--day-starts`. The exit code doesn't change.

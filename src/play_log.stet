@@ -43,9 +43,7 @@ pub fn parse(text: Str, day_starts: TimeOfDay) -> List<Entry> {
     invariant every i in 0..at { is_entry_of(entries[i], log.rows[i], log, day_starts) }
 
     if row.multiline_cells.any(cell => holds_another_row(cell, day_starts)) {
-      fail row.mistake(
-        "a quoted cell seems to run into the next row, so check this row for a stray quote"
-      )
+      fail row.mistake(sheet.stray_quote_message)
     }
 
     written = row.cells[time_column]
@@ -86,8 +84,8 @@ pub fn suspected_midnight(entries: [Entry]) -> Entry? {
 
 const cell_ends = ascii_set(",;\t|\r\n")
 
-// Two stray quotes, as in `"Heroes` and a later `Mix 12"`, make one valid cell of all that's
-// between them. A play that's lost in that way leaves its time in the cell.
+// The sheet only notices a row that stray quotes have swallowed if it has all its cells. A shorter
+// one still leaves its time in the cell.
 fn holds_another_row(cell: Str, day_starts: TimeOfDay) -> Bool {
   cell.split_in(cell_ends).any(piece => parse_start(piece.trim(), day_starts) is not none)
 }

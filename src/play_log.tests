@@ -67,6 +67,7 @@ test "a row that a stray quote has pulled into a cell is refused" {
     "title,time,credit\n\"Heroes,8:00,Ana\nMix 12\",8:10,Ana\n",
     "time;credit;note\r\n2027-01-07 8:00;Ana;\"\r\n2027-01-07 8:10 ;Ana;\"\r\n",
     "credit\ttime\n\"Ana\t8:00\nAna\"\t8:10\n",
+    "time,credit,title\n8:00,Ana,\"Heroes\n8:10,Mix 12\"\n",
     "time|credit\n8:00|\"Ana\n8:10|Ana\"\n",
   )
   expect parse(log, TimeOfDay.from_ms_since_midnight(0)) fails Mistake {

@@ -9,6 +9,9 @@ pub data Mistake { line: Size, message: Text }
 pub data Row { line: Size, cells: List<Text>, multiline_cells: List<Text> = [] }
 pub data Sheet { columns: List<Text>, rows: List<Row> }
 
+pub const stray_quote_message =
+  "a quoted cell seems to run into the next row, so check this row for a stray quote"
+
 const leniency = csv.Leniency { quotes: :allow_bare, trim_around_quotes: true, allow_lone_cr: true }
 
 // Headings are put in lower case, cells are trimmed, and rows that hold nothing are left out.
@@ -19,8 +22,14 @@ pub fn parse(text: Str) -> Sheet {
       and result.rows == raw.rows.filter(row => not is_blank(row)).map(row => trimmed(row))
   }
 
-  raw = read_table(as_strict_csv(text), separator_of(text)) catch e {
+  strict = as_strict_csv(text)
+  separator = separator_of(text)
+  raw = read_table(strict, separator) catch e {
     fail Mistake { line: e.line, message: explain(e.kind) }
+  }
+
+  if first_merged_line(strict, separator) is some(line) {
+    fail Mistake { line, message: stray_quote_message }
   }
 
   Sheet {
@@ -75,6 +84,27 @@ fn read_table(text: Str, separator: csv.Separator) -> Sheet {
   }
 
   Sheet { columns: reader.names, rows }
+}
+
+const line_ends = ascii_set("\r\n")
+
+// Two stray quotes, as in `"Heroes` and a later `Mix 12"`, make one valid cell of all that's
+// between them. This finds a record in which more than one line has enough separators to be a row.
+fn first_merged_line(text: Str, separator: csv.Separator) -> Size? {
+  mark = "{Char(separator)}"
+  var reader = csv.reader(text, separator), per_row: Int? = none
+  while reader.next() catch _ { panic("the table has been read already") } {
+    record = reader.row.join(mark)
+    counts =
+      record.split_in(line_ends).filter(line => not line.is_blank()).map(line => line.count(mark))
+
+    // Headings that have merged with a row may have too many cells, but their first line won't.
+    needed = per_row else min(reader.row.size - 1, counts.first() else 0)
+    per_row = needed
+    if counts.count(count => count >= needed) > 1 { return reader.line }
+  }
+
+  none
 }
 
 fn is_blank(row: Row) -> Bool {

@@ -59,3 +59,15 @@ test "whatever its stray quotes, a file is refused or has no two lines in one ro
     expect has_line.count(has => has) <= 1
   }
 }
+
+test "a heading or a cell can have a line break, if just one of its row's lines could be a row" {
+  read = parse("a,b,\"c\nd\"\n1,\"2\n2\",3\n1,2,\"3, 3\n3, 3\"\n")
+  expect read.columns == ["a", "b", "c\nd"]
+  expect read.rows.map(row => row.cells) == [["1", "2\n2", "3"], ["1", "2", "3, 3\n3, 3"]]
+  expect parse("a\n\"1\n\"\n").rows.map(row => row.cells) == [["1"]]
+}
+
+test "a separator in a quoted heading, or headings that took in every row, hide no merged row" {
+  expect parse("a,\"b, c\"\n1,\"2\n3,4\"\n") fails Mistake { line: 2, .. }
+  expect parse("a,b,\"c\n1\",2,3\n") fails Mistake { line: 1, .. }
+}
