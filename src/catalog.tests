@@ -43,3 +43,12 @@ test "an artist that stray quotes have pulled into a cell isn't lost" {
   )
   expect windows(listing) fails Mistake { line: 2, .. }
 }
+
+test "a CR by itself ends a line, and doesn't join two names" {
+  expect windows("artist\nAna\rKol\n") == ["Ana=1h30m", "Kol=1h30m"]
+}
+
+test "only the headings say what the separator is, whatever comes before and after them" {
+  expect windows("artist\rA;B\rC;D\rKol\r") == ["A;B=1h30m", "C;D=1h30m", "Kol=1h30m"]
+  expect windows("\u{feff}\nartist;window\nKol;45\n") == ["Kol=45m"]
+}
