@@ -71,3 +71,23 @@ test "a separator in a quoted heading, or headings that took in every row, hide 
   expect parse("a,\"b, c\"\n1,\"2\n3,4\"\n") fails Mistake { line: 2, .. }
   expect parse("a,b,\"c\n1\",2,3\n") fails Mistake { line: 1, .. }
 }
+
+table LineEnd | text: Str {
+  lf          | "\n"
+  cr          | "\r"
+  cr_lf       | "\r\n"
+  cr_cr_lf    | "\r\r\n"
+}
+
+test "any mix of line ends gives the same rows, on the same lines" (
+  above: LineEnd?,
+  after_headings: LineEnd,
+  ends: List<LineEnd>,
+) {
+  (headings, typed, cells) = each(("a", "1;2", ["1;2"][..]), ("a;b", "1,2,3;4", ["1,2,3", "4"][..]))
+  text = "{each("", "\u{feff}")}{above?.text else ""}{headings}{after_headings.text}"
+    + ends.map(end => "{typed}{end.text}").join("")
+  first_line = if above is none { 2 } else { 3 }
+  expect parse(text).rows
+    == List.filled_by(ends.size, at => Row { line: first_line + at, cells: cells.map(c => copy c) })
+}
