@@ -33,6 +33,7 @@
   is one with no artists.
 - Cells can be separated by commas, semicolons, tabs or bars. Headings can be in any case, and other
   columns are ignored. Empty rows are left out, and a play may have an empty credit.
+- Lines can end with LF, CR LF or CR, in any mix.
 - A quoted cell can have line breaks, unless it looks as if stray quotes have swallowed a row. So a
   file is refused if two lines of one row each have as many separators as the line of headings. A
   log is also refused if such a cell has a time that stands alone between separators or line breaks.

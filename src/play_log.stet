@@ -82,7 +82,7 @@ pub fn suspected_midnight(entries: [Entry]) -> Entry? {
   none
 }
 
-const cell_ends = ascii_set(",;\t|\r\n")
+const cell_ends = ascii_set(",;\t|\n")
 
 // The sheet only notices a row that stray quotes have swallowed if it has all its cells. A shorter
 // one still leaves its time in the cell.

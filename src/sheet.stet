@@ -12,7 +12,7 @@ pub data Sheet { columns: List<Text>, rows: List<Row> }
 pub const stray_quote_message =
   "a quoted cell seems to run into the next row, so check this row for a stray quote"
 
-const leniency = csv.Leniency { quotes: :allow_bare, trim_around_quotes: true, allow_lone_cr: true }
+const leniency = csv.Leniency { quotes: :allow_bare, trim_around_quotes: true }
 
 // Headings are put in lower case, cells are trimmed, and rows that hold nothing are left out.
 pub fn parse(text: Str) -> Sheet {
@@ -55,11 +55,19 @@ pub fn Row.mistake(self, message: Str) -> Mistake { Mistake { line: @line, messa
 
 // Only the headings say what the separator is, since names are full of commas and semicolons.
 fn separator_of(text: Str) -> csv.Separator {
-  (headings, _) = text.trim_start().cut('\n')
+  (headings, _) = with_plain_lines(text).trim_start().cut('\n')
   csv.guess_separator(headings)
 }
 
-fn as_strict_csv(text: Str) -> Text { csv.repair(text, separator_of(text), leniency) }
+fn as_strict_csv(text: Str) -> Text {
+  csv.repair(with_plain_lines(text), separator_of(text), leniency)
+}
+
+// Drops any byte-order mark, and ends each line with LF. A line may have ended with CR, with CR LF,
+// or with the CR CR LF that Python writes on Windows.
+fn with_plain_lines(text: Str) -> Text {
+  text.trim_prefix("\u{feff}").replace("\r\r\n", "\n").replace("\r\n", "\n").replace("\r", "\n")
+}
 
 // Returns the rows as they're written, including those whose cells are all blank.
 fn read_table(text: Str, separator: csv.Separator) -> Sheet {
@@ -86,8 +94,6 @@ fn read_table(text: Str, separator: csv.Separator) -> Sheet {
   Sheet { columns: reader.names, rows }
 }
 
-const line_ends = ascii_set("\r\n")
-
 // Two stray quotes, as in `"Heroes` and a later `Mix 12"`, make one valid cell of all that's
 // between them. This finds a record in which more than one line has enough separators to be a row.
 fn first_merged_line(text: Str, separator: csv.Separator) -> Size? {
@@ -95,8 +101,7 @@ fn first_merged_line(text: Str, separator: csv.Separator) -> Size? {
   var reader = csv.reader(text, separator), per_row: Int? = none
   while reader.next() catch _ { panic("the table has been read already") } {
     record = reader.row.join(mark)
-    counts =
-      record.split_in(line_ends).filter(line => not line.is_blank()).map(line => line.count(mark))
+    counts = record.lines().filter(line => not line.is_blank()).map(line => line.count(mark))
 
     // Headings that have merged with a row may have too many cells, but their first line won't.
     needed = per_row else min(reader.row.size - 1, counts.first() else 0)
@@ -120,7 +125,7 @@ fn trimmed(row: Row) -> Row {
   Row {
     line: row.line,
     cells: row.cells.map(cell => copy unicode.trim(cell)),
-    multiline_cells: row.cells.filter(cell => cell.has('\n') or cell.has('\r')),
+    multiline_cells: row.cells.filter(cell => cell.has('\n')),
   }
 }
 
