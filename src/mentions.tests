@@ -42,6 +42,18 @@ test "a name can hold punctuation and joining words" {
     == ["Earth, Wind & Fire", "AC/DC", "!!!", "P!nk"]
 }
 
+test "a name is found however its marks are spaced or styled" {
+  (credit, name) = each(
+    ("Guns N'Roses", "Guns N' Roses"),
+    ("Lil' Kim", "Lil'Kim"),
+    ("Guns N‛ Roses", "Guns N' Roses"),
+    ("«Weird Al» Yankovic", "\"Weird Al\" Yankovic"),
+    ("'Weird Al' Yankovic", "\"Weird Al\" Yankovic"),
+    ("…And Oceans", "...And Oceans"),
+  )
+  expect names_in("Zoe feat. {credit}", [name]) == [name]
+}
+
 test "any name is found in a credit that's just that name" (name: Text) {
   if words.name_key(name).is_empty() { return }  // The catalog refuses such a name.
   expect names_in(name, [name]) == [name]
