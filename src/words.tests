@@ -47,6 +47,31 @@ test "keys ignore case, accents, spacing and typography" {
   expect key("\u{301}") == ""
 }
 
+// Unicode's own lists say what a quote, a dash or a punctuation mark is.
+fn chars_with(property: Str) -> List<Char> {
+  ranges = unicode.property_ranges(property) else panic("the test names a property")
+  var chars = List<Char>()
+  for at in 0..ranges.size by 2 {
+    for code in ranges[at]..=ranges[at + 1] {
+      chars.push(Char.of(u32(code)) else panic("the test's properties have no surrogates"))
+    }
+  }
+
+  chars
+}
+
+test "all quotes have one key, and so do all dashes" {
+  (property, plain) = each(("Quotation_Mark", "\""), ("Dash", "-"))
+  for mark in chars_with(property) { expect (mark, key("{mark}")) == (mark, key(plain)) }
+}
+
+test "no punctuation mark is changed by the spaces around it, or by being spelled out" {
+  for mark in chars_with("Punctuation") {
+    spaced = key("a {mark} b")
+    for text in ["a{mark}b", "a{mark} b", "a {mark}b", spaced] { expect key(text) == spaced }
+  }
+}
+
 test "keys keep punctuation, and the breaks between words" {
   expect key("Ana, Ruiz") != key("Ana Ruiz")
   expect key("AnaRuiz") != key("Ana Ruiz")
