@@ -24,7 +24,8 @@
 ## Other rules
 - A name's length is its number of characters, not counting spaces.
 - Punctuation is part of a name, so "Jay Z" isn't "Jay-Z", and "and" isn't "&". Spacing around
-  punctuation, the style of quotes and dashes, and invisible characters make no difference.
+  punctuation, the style of quotes (even single or double), dashes and ellipses, and invisible
+  characters make no difference. So "Guns N'Roses" is "Guns N' Roses".
 - A catalog name is matched even if it's also a joining word. With the band X in the catalog,
   "Ana x Kol" credits X too.
 - An artist who's named twice in one credit counts once.

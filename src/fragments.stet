@@ -12,8 +12,8 @@ const joining_words: List<Text> = [
 
 const joining_marks: List<Text> = [",", ";", "&", "+", "×", "/", "|", "(", ")", "[", "]"]
 
-// These belong to a fragment only if they're inside it, as in Jay-Z.
-const inner_marks: List<Text> = [".", "-", ":", "'", "\""]
+// These belong to a fragment only if they're inside it, as in Jay-Z. Every quote has the key `'`.
+const inner_marks: List<Text> = [".", ". . .", "-", ":", "'"]
 
 spec fn is_matched(found: [Mention], at: Int) -> Bool {
   any mention in found { mention.start <= at < mention.end }

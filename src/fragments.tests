@@ -60,6 +60,7 @@ test "a joining word that has nothing to join is part of a name" {
 test "a quote or a period isn't a name for a joining word to join" {
   expect fragments_of(each(`Ana Ruiz feat. "X"`, "Ana Ruiz feat. X.")) == ["X"]
   expect fragments_of(`"Lil Nas X" feat. Ana Ruiz`) == ["Lil Nas X"]
+  expect fragments_of("…And Zoe…") == ["And Zoe"]
   expect fragments_of("“With Honor”") == ["With Honor"]
 }
 

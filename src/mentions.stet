@@ -38,7 +38,7 @@ pub fn Finder.find(self, tokens: [Token]) -> List<Mention> {
   keep_longest(@occurrences(tokens))
 }
 
-// With a space on each side of every token, a name can only be found on whole tokens.
+// With a space on each side of every token, a name isn't found in the middle of a run of letters.
 fn padded(key: Str) -> Text { " {key} " }
 
 // Returns every place where a name occurs, including those that overlap. The searcher's own
@@ -54,18 +54,19 @@ fn Finder.occurrences(self, tokens: [Token]) -> List<Mention> {
   @searcher.each_end(padded(words.key_of(tokens)).bytes, (end, artist) => {
     invariant every mention in found { is_genuine(mention, tokens, @keys) }
 
-    start = end - @searcher.needle_size(artist)
-    found.push(
-      @checked_mention(
-        tokens,
-        start: spaces.partition_point(space => space < start),
-        end: spaces.partition_point(space => space < end - 1),
-        artist,
-      )
-    )
+    // Any other space is inside a token, as those around the apostrophe of D'Angelo are.
+    if position_in(spaces, end - @searcher.needle_size(artist)) is some(first)
+        and position_in(spaces, end - 1) is some(past_last) {
+      found.push(@checked_mention(tokens, start: first, end: past_last, artist))
+    }
   })
 
   found
+}
+
+fn position_in(sorted: [Int], wanted: Int) -> Size? {
+  at = sorted.partition_point(each => each < wanted)
+  if sorted.get(at) == wanted { at } else { none }
 }
 
 // Nothing is proved about the searcher's overlapping matches, so each is compared with the name.

@@ -60,13 +60,14 @@ test "any name is found in a credit that's just that name" (name: Text) {
 }
 
 // Each word is part of the next, so a match that ignored word boundaries would show. The others
-// have more bytes than characters, or are a mark.
+// have more bytes than characters, are a mark, or have an apostrophe between two of the words.
 table Word | text: Str {
   a        | "a"
   ab       | "ab"
   bab      | "bab"
   cyrillic | "жab"
   mark     | "×"
+  elided   | "a'ab"
 }
 
 fn spelled(phrase: [Word]) -> Text { phrase.map(word => word.text).join(" ") }
@@ -124,7 +125,7 @@ test "every name is found, wherever it is, in a catalog of every short phrase" (
     }
   }
 
-  finder = Finder.new(names) else panic("the catalog is small")
+  finder = Finder.new(names.map(name => words.name_key(name))) else panic("the catalog is small")
   found = finder.occurrences(words.tokenize(spelled(credit)))
   expect found.map(each => (Int(each.start), Int(each.end), copy names[each.artist])).sorted()
     == expected

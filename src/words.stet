@@ -4,7 +4,7 @@ import text_search
 import unicode
 
 // `start` and `end` are byte offsets in the text as it was written. `key` is what tokens are
-// compared by. It's never empty, and never has a space in it.
+// compared by. It's never empty, and only has spaces between its parts, as in `d ' angelo`.
 pub data Token { start: Size, end: Size, key: Text }
 
 type Kind = letter | apostrophe | symbol | space | invisible
@@ -165,25 +165,33 @@ fn visible_glyphs(text: Str) -> List<Glyph> {
 
 fn kind_of(c: Char) -> Kind {
   if unicode.is_default_ignorable(c) { return :invisible }
-  if plain_punctuation(c) == '\'' { return :apostrophe }
+  if apostrophes.has(c) { return :apostrophe }
   if c.is_space() or unicode.category(c) is :control { return :space }
   if unicode.is_punctuation_or_symbol(c) { :symbol } else { :letter }
 }
 
+// Each mark is set off by spaces, so that N'Roses has the key of N' Roses, and … that of ". . .".
 fn comparison_key(token: Str) -> Text {
   var plain = ""
   for c in token.chars {
     if not unicode.is_default_ignorable(c) { plain.push_char(plain_punctuation(c)) }
   }
 
-  // NFKC turns full-width letters into ordinary ones, but it also puts spaces in a few symbols.
-  text_search.fold(unicode.fold_full(unicode.nfkc(plain))).replace(" ", "")
+  // NFKC turns full-width letters into ordinary ones, and spells out some marks.
+  var spaced = ""
+  for c in text_search.fold(unicode.fold_full(unicode.nfkc(plain))).chars {
+    if kind_of(c) is :letter { spaced.push_char(c) } else { spaced.add(" {plain_punctuation(c)} ") }
+  }
+
+  spaced.words().list().join(" ")
 }
 
+const apostrophes = "'‘’‛ʻʼʽʹ`´′＇\u{ff40}".char_list()
+
+const other_quotes =
+  "\"“”„\u{201f}⹂\u{2033}\u{ff02}‚«»‹›「」『』｢｣\u{301d}\u{301e}\u{301f}﹁﹂﹃﹄".char_list()
+
 fn plain_punctuation(c: Char) -> Char {
-  match c {
-    '‘' | '’' | 'ʻ' | 'ʼ' | '`' | '´' | '′' | '＇' => '\''
-    '“' | '”' | '„' => '"'
-    else => if unicode.category(c) is :dash_punctuation { '-' } else { c }
-  }
+  if apostrophes.has(c) or other_quotes.has(c) { return '\'' }
+  if c == '⁓' or unicode.category(c) is :dash_punctuation { '-' } else { c }
 }

@@ -23,9 +23,9 @@ test "an apostrophe is part of a word only between letters" {
 }
 
 test "every style of apostrophe keeps a word whole, and has the same key" {
-  mark = each("'", "‘", "’", "ʻ", "ʼ", "`", "´", "′", "＇")
+  mark = each("'", "‘", "’", "ʻ", "ʼ", "`", "´", "′", "＇", "‛", "ʽ", "ʹ", "\u{ff40}")
   expect pieces("D{mark}Angelo") == ["D{mark}Angelo"]
-  expect key("{mark}D{mark}Angelo") == "' d'angelo"
+  expect key("{mark}D{mark}Angelo") == "' d ' angelo"
 }
 
 test "of the ASCII characters, only letters, digits and apostrophes keep a word whole" {
@@ -77,11 +77,11 @@ test "keys keep punctuation, and the breaks between words" {
   expect key("AnaRuiz") != key("Ana Ruiz")
 }
 
-test "the tokens of any text are in order, with keys that a space can separate" (text: Text) {
+test "the tokens of any text are in order, with keys that have no spare spaces" (text: Text) {
   var previous_end = 0
   for token in tokenize(text) {
     expect previous_end <= token.start < token.end <= text.size
-    expect not token.key.is_empty() and not token.key.has(' ')
+    expect not token.key.is_empty() and token.key == token.key.words().list().join(" ")
     previous_end = token.end
   }
 }
