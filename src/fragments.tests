@@ -71,6 +71,13 @@ test "an x cuts only if a name follows it" {
   expect fragments_of("Zoe x And Also") == ["Zoe"]
 }
 
+test "a name that looks like a joining word is listed, even if it isn't the credit's first" {
+  expect fragments_of(each("Ana Ruiz feat. Versus", "Ana Ruiz vs. Versus & DJ Kol")) == ["Versus"]
+  expect fragments_of("Ana Ruiz (feat. With Confidence)") == ["With Confidence"]
+  expect fragments_of("Ana Ruiz {each("feat.", "&")} X Ambassadors") == ["X Ambassadors"]
+  expect fragments_of("Ana Ruiz feat. X DJ Kol") == ["X"]
+}
+
 table Piece  | text: Str {
   known      | "Ana Ruiz"
   half_known | "Kol"
