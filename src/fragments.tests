@@ -93,3 +93,34 @@ test "every unknown word is listed once, and no known name is" (pieces: List<Pie
   expect listed.count("Kol") == pieces.count(piece => piece is :half_known)
   expect not listed.contains("Ana") and not listed.contains("Ruiz")
 }
+
+table Part | text: Str {
+  known    | "Ana Ruiz"
+  unknown  | "Zoe"
+  versus   | "Versus"
+  x        | "x"
+  w        | "w"
+  slash    | "/"
+  period   | "."
+}
+
+test "a word is only left out if it stands between two that are matched or listed" (
+  parts: List<Part>,
+) {
+  credit = parts.map(part => part.text).join(" ")
+  tokens = words.tokenize(credit)
+  finder = mentions.Finder.new(["ana ruiz"]) else panic("the catalog is small")
+  found = finder.find(tokens)
+  listed = find(credit, tokens, found)
+
+  // This has a letter for each word, k if it's kept and d if it's dropped.
+  var fates = ""
+  for at, token in tokens {
+    if token.key == "/" or token.key == "." { continue }
+    is_kept = found.any(name => name.start <= at < name.end)
+      or listed.any(fragment => fragment.start <= at < fragment.end)
+    fates.add(if is_kept { "k" } else { "d" })
+  }
+
+  expect not "d{fates}d".contains("dd") or fates.is_empty()
+}
