@@ -41,9 +41,10 @@
 - A log that mixes times with and without a date, or with and without a UTC offset, is refused.
 - In a log with no dates, the first time that's over 12 hours before the row above gets a warning
   about `--day-starts`. The exit code doesn't change.
-- Fragments are cut at `, ; & + × / | ( ) [ ]`, and at feat, featuring, ft, vs, versus, and, with,
-  meets, pres, presents, w/ and f/, unless that's the credit's first word. An x cuts only if a name
-  follows it. Periods, dashes, colons and quotes at a fragment's ends are dropped.
+- Fragments are cut at `, ; & + × / | ( ) [ ]`. They're also cut at feat, featuring, ft, vs, versus,
+  and, with, meets, pres, presents, w/, f/ and x, if there's a name on each side. Of two such words
+  in a row, the second is taken for a name. An x has to be right beside both names. Periods,
+  ellipses, dashes, colons and quotes at a fragment's ends are dropped.
 - A fragment is listed once, with each line that has it, and up to three suggestions. First come the
   names, or words of names, that are within one typo for every three characters. Then come names
   that it could be short for. If nothing is that close, there are no suggestions.

@@ -77,29 +77,62 @@ fn explained_tokens(tokens: [Token], found: [Mention]) -> List<Bool> {
     }
   }
 
-  var is_explained = List.filled(tokens.size, false), name_follows = false
+  var roles = List.filled_by(tokens.size, at => role_of(tokens, found, at))
+
+  // A joining word needs a name on each side. Without one, it's a name itself, or part of one.
+  var after = Side.no_name
   for at in reverse 0..tokens.size {
-    is_name = found.any(mention => mention.start <= at < mention.end)
-    is_joiner = not is_name and joins_names(tokens, at, name_follows)
-    is_explained[at] = is_name or is_joiner
-    if is_name or not inner_marks.has(tokens[at].key) { name_follows = not is_joiner }
+    invariant every i in 0..tokens.size { is_sound(roles[i], tokens, found, i) }
+
+    if roles[at] is :joining_word and not can_join(tokens[at], after) { roles[at] = :unknown }
+    after = after.beyond(roles[at])
   }
 
-  is_explained
+  // Of two in a row, the second is a name, as in "Ana feat. Versus & Kol".
+  var before = Side.no_name
+  for at in 0..tokens.size {
+    invariant every i in 0..tokens.size { is_sound(roles[i], tokens, found, i) }
+
+    if roles[at] is :joining_word and not can_join(tokens[at], before) { roles[at] = :unknown }
+    before = if roles[at] is :joining_word { :no_name } else { before.beyond(roles[at]) }
+  }
+
+  roles.map(role => role is :matched | :joining_mark | :joining_word)
 }
 
-fn joins_names(tokens: [Token], at: Size, name_follows: Bool) -> Bool {
-  key = tokens[at].key
-  if joining_marks.has(key) { return true }
+type Role = matched | unknown | joining_word | joining_mark | inner_mark
 
-  // A credit's first word has nothing to join, as in "And One".
-  if tokens[..at].all(token => inner_marks.has(token.key)) { return false }
-  match key {
-    "w" | "f" => tokens.get(at + 1)?.key == "/"
-    // With no name after it, this is a name or the end of one, as in "Lil Nas X feat. Ana".
-    "x" => name_follows
-    else => joining_words.has(key)
+spec fn is_sound(role: Role, tokens: [Token], found: [Mention], at: Int) -> Bool {
+  (role is :matched) == is_matched(found, at)
+    and if role is :joining_word | :joining_mark { may_be_dropped(tokens[at].key) }
+}
+
+fn role_of(tokens: [Token], found: [Mention], at: Size) -> Role {
+  claim is_sound(result, tokens, found, at)
+
+  key = tokens[at].key
+  if found.any(mention => mention.start <= at < mention.end) { return :matched }
+  if joining_marks.has(key) { return :joining_mark }
+  if inner_marks.has(key) { return :inner_mark }
+  is_abbreviation = (key == "w" or key == "f") and tokens.get(at + 1)?.key == "/"
+  if is_abbreviation or key == "x" or joining_words.has(key) { :joining_word } else { :unknown }
+}
+
+// What lies on one side of a token.
+type Side = no_name | name_past_joiners | name
+
+// Returns what the next token sees, when it looks past one that has this role.
+fn Side.beyond(self, role: Role) -> Side {
+  match role {
+    :matched | :unknown => :name
+    :joining_word | :joining_mark if self is :name => :name_past_joiners
+    else => self
   }
+}
+
+// An x has to be right beside both names, unlike those of "Lil Nas X & X Ambassadors".
+fn can_join(word: Token, side: Side) -> Bool {
+  if word.key == "x" { side is :name } else { side is not :no_name }
 }
 
 fn trimmed_fragment(credit: Str, tokens: [Token], start: Size, end: Size) -> Fragment? {
