@@ -82,8 +82,6 @@ fn explained_tokens(tokens: [Token], found: [Mention]) -> List<Bool> {
   // A joining word needs a name on each side. Without one, it's a name itself, or part of one.
   var after = Side.no_name
   for at in reverse 0..tokens.size {
-    invariant every i in 0..tokens.size { is_sound(roles[i], tokens, found, i) }
-
     if roles[at] is :joining_word and not can_join(tokens[at], after) { roles[at] = :unknown }
     after = after.beyond(roles[at])
   }

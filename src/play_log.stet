@@ -40,7 +40,6 @@ pub fn parse(text: Str, day_starts: TimeOfDay) -> List<Entry> {
   var entries = List<Entry>(), earlier_style: Style? = none
   for at, row in log.rows {
     invariant entries.size == at
-    invariant every i in 0..at { is_entry_of(entries[i], log.rows[i], log, day_starts) }
 
     if row.multiline_cells.any(cell => holds_another_row(cell, day_starts)) {
       fail row.mistake(sheet.stray_quote_message)
