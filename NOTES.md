@@ -9,6 +9,15 @@
 - **What is a word?** A run of letters and digits, with any apostrophes inside it. So "Angelo" isn't
   found in "D'Angelo", nor "Ruiz" in "Ruiz's", but "Jay" is found in "Jay-Z" if the catalog has no
   "Jay-Z".
+- **Should a `date` column count?** It's ignored like any other column, so 08:00 on Thursday and
+  08:10 on Friday are a breach. It could be joined to the time, or such a log could be refused.
+- **Should more logs get the warning about midnight?** One that lists 00:10 above 23:50, newest
+  first, gets none, and nor does one that gives both the same date. Their breach is missed. Warning
+  whenever an artist airs near both ends of a day would also warn about ordinary days.
+- **Should a credit that's only marks be listed?** A "-" is taken to mean no artist, so it isn't. But
+  then neither is a ditto mark, nor the band "+/-" if the catalog lacks it.
+- **Should a cell that only begins with a quoted part be read?** `"Weird Al" Yankovic` isn't valid CSV
+  unless the whole cell is quoted, so the file is refused. It could be taken as it's written.
 
 ## Rules that must always hold
 1. The names that are matched in one credit never overlap, so a name that lies inside a longer
@@ -36,8 +45,9 @@
   columns are ignored. Empty rows are left out, and a play may have an empty credit.
 - Lines can end with LF, CR LF or CR, in any mix.
 - A quoted cell can have line breaks, unless it looks as if stray quotes have swallowed a row. So a
-  file is refused if two lines of one row each have as many separators as the line of headings. A
-  log is also refused if such a cell has a time that stands alone between separators or line breaks.
+  file is refused if two lines of one row, or of the headings, each have as many separators as the
+  file's first line. A log is also refused if such a cell has a time that stands alone between
+  separators or line breaks.
 - A log that mixes times with and without a date, or with and without a UTC offset, is refused.
 - In a log with no dates, the first time that's over 12 hours before the row above gets a warning
   about `--day-starts`. The exit code doesn't change.

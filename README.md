@@ -23,8 +23,8 @@ Both files are CSV in UTF-8, with headings in the first row.
 - **The catalog** has the columns `artist` and `window`, or just `artist`. A window is a number of
   minutes, or a length such as `1h30m`.
 - **The log** has `time`, `credit` and, if you like, `title`. Its rows can be in any order. Times
-  are like `14:05`, `14:05:30`, `2027-01-07 14:05` or `2027-01-07T14:05:00-05:00`. On a night when
-  the clocks change, use the last of those.
+  are like `14:05`, `14:05:30`, `2027-01-07 14:05` or `2027-01-07T14:05:00-05:00`. A date only
+  counts if it's in the `time` column. On a night when the clocks change, use the last of those forms.
 
 | Option | What it does |
 |-|-|
@@ -41,17 +41,17 @@ The proofs cover runs that finish. They don't rule out a crash, or the refusal o
 
 | Step | Proved | Only tested |
 |-|-|-|
-| Reading the files | Unless a file is refused, no CSV record below its headings is skipped, except one whose cells are all blank. Each row of the log keeps its own time, credit and title. Each row of the catalog has its artist listed, with that row's window or else the default, and nobody else is listed. | Getting its text from the disk, guessing the separator, accepting stray quotes, and noticing a row that they've swallowed. Reading headings, line numbers, and what a time or a window means. Which files are refused. |
+| Reading the files | Unless a file is refused, no CSV record below its headings is skipped, except one whose cells are all blank. Each row of the log keeps its own time, credit and title. Each row of the catalog has its artist listed, with that row's window or else the default, and nobody else is listed. | Getting its text from the disk, telling where lines end, guessing the separator, accepting stray quotes, and noticing a row that they've swallowed. Reading headings, line numbers, and what a time or a window means. Which files are refused. |
 | Words | A name or a credit is cut into whole words and single marks, never inside a word. None is lost, unless nothing is left of it once accents are ignored. | Which characters are letters, apostrophes, spaces or invisible. Ignoring case, accents and typography. |
 | Names | The names that count in a credit start and end on word boundaries, and never overlap, so a name inside a longer one isn't counted again. A name that the search found is only passed over for an overlapping one that's longer, or as long and starts no later. Length is the name's number of characters, without spaces. | That the search finds every place where a name occurs. |
 | Plays | Each row of the log becomes one play, which has the artists that were matched in its own credit, once each, and no others. | |
 | Breaches | A breach is found exactly when two of those plays share an artist and start closer together than that artist's window. Each pair is found once, with every such artist. | |
-| Fragments | Every word or mark of a credit that's in no matched name is in a fragment, unless it's one of those that can join names or be dropped at a fragment's ends. No part of a matched name is in one. | Which words and marks those are, and when they cut. Gathering the fragments of the whole log, and the suggestions. |
+| Fragments | Every word or mark of a credit that's in no matched name is in a fragment, except for joining words, such as feat and x, and a few marks. No part of a matched name is in one. | Which words and marks those are, and that a joining word is only left out between two names. Gathering the fragments of the whole log, and the suggestions. |
 | The result | The check is given all the rows that were read, and the report is given its result. A check only exits with 0 or 1 after the report has been written, and with 0 just if it found no breach. If writing fails, it exits with 3. | What the report says. The options, the warning about midnight, and the exit code 2. |
 
-**Checked on every run:** each match that the search reports is compared with its catalog name, word
-for word, and the program crashes if they differ. The proofs about names rely on that check to know
-that the words at that place are the name.
+**Checked on every run:** each match that the search reports on whole words is compared with its
+catalog name, and the program crashes if they differ. The proofs about names rely on that check to
+know that the words at that place are the name.
 
 The matching, the count of typos, the path from the files to the breaches, and the whole printed
 report with its exit code are also compared with slow, plain models on generated input. One script
