@@ -3,9 +3,11 @@ import server/scenarios { CommandResult, run_command, write_file }
 
 const station = "artist,window\nAna Ruiz,\nRuiz,\nThe Ruiz Brothers,60\nDJ Kol,2h\n"
 
-// Runs the command on `station` and this log.
-fn expect_report(log: Str, options: Str, expected: CommandResult) {
-  scenarios.run(main, autostart: false, files: [("catalog.csv", station)], () => {
+const ana_and_kol = "artist,window\nAna,90\nKol,30\n"
+
+// Runs the command on this log, and the catalog `listing`.
+fn expect_report(log: Str, options: Str, expected: CommandResult, listing: Str = station) {
+  scenarios.run(main, autostart: false, files: [("catalog.csv", listing)], () => {
     write_file("log.csv", log)
     expect run_command("catalog.csv log.csv {options}") == expected
   })
@@ -146,6 +148,57 @@ test "--day-starts finds a breach across midnight" with scenarios {
 
     """
   expect_report(overnight, "--day-starts 06:00", CommandResult { exit_code: 1, stdout })
+}
+
+test "plays that a date column puts on different days aren't a breach" with scenarios {
+  log = "date,time,credit\n2027-01-07,08:00,Ana\n2027-01-08,08:10,Ana\n"
+  clean = CommandResult { stdout: "0 separation breaches in 2 plays\n" }
+  expect_report(log, "", clean, ana_and_kol)
+}
+
+test "a date column is joined to the times, and --day-starts then has no effect" with scenarios {
+  log = """
+    Time;Credit;Date
+    06:10;Kol;2027-01-08
+    05:50;Kol;2027-01-08
+    0:10;Ana;2027-01-08
+    23:50;Ana feat. Kol;2027-01-07
+    """
+  stdout = """
+    2 separation breaches in 4 plays
+
+    20m apart: Ana (window 1h30m)
+      2027-01-07 23:50  Ana feat. Kol (line 5)
+      2027-01-08 0:10  Ana (line 4)
+
+    20m apart: Kol (window 30m)
+      2027-01-08 05:50  Kol (line 3)
+      2027-01-08 06:10  Kol (line 2)
+
+    """
+  options = each("", "--day-starts 06:00")
+  expect_report(log, options, CommandResult { exit_code: 1, stdout }, ana_and_kol)
+}
+
+test "a date that never changes only labels the broadcast day" with scenarios {
+  date = each("01/07/2027", "2027-01-07", "")
+  log = "date,time,credit\n{date},23:50,Ana\n{date},00:10,Ana\n"
+  stdout = """
+    1 separation breach in 2 plays
+
+    20m apart: Ana (window 1h30m)
+      23:50  Ana (line 2)
+      00:10  Ana (line 3)
+
+    """
+  expect_report(log, "--day-starts 06:00", CommandResult { exit_code: 1, stdout }, ana_and_kol)
+}
+
+test "dates that differ are refused unless they're all real, and the form is given" with scenarios {
+  log = "date,time,credit\n2027-01-07,23:50,Ana\n01/08/2027,00:10,Ana\n2027-01-08,00:20,Kol\n"
+  stderr = "credit-splitter: log.csv: line 3: "
+    + "the date \"01/08/2027\" must be a real date like 2027-01-07\n"
+  expect_report(log, "", CommandResult { exit_code: 2, stderr }, ana_and_kol)
 }
 
 test "a title can't send escapes to the terminal, or add a line" with scenarios {
