@@ -3,9 +3,9 @@ import ./play_log
 import ./sheet { Mistake }
 import ./window { Window }
 
-fn audit_of(catalog_text: Str, log_text: Str) -> Audit {
+fn audit_of(catalog_text: Str, log_text: Str, day_starts: Duration = 0s) -> Audit {
   station = catalog.parse(catalog_text, Window { length: 90m })
-  run(station, play_log.parse(log_text, TimeOfDay.from_ms_since_midnight(0)))
+  run(station, play_log.parse(log_text, TimeOfDay.from_ms_since_midnight(day_starts.ms())))
 }
 
 const catalog_csv = "artist,window\nRuiz,30\nAna Ruiz,\nThe Ruiz Brothers,2h\nDJ Kol,0\n"
@@ -57,6 +57,52 @@ test "from the files to the breaches, a log in any order agrees with trying ever
   }
 
   expect reported.sorted() == expected.sorted()
+}
+
+// Ana airs within two hours of the midnight that ends one of these days.
+const days: List<Text> = ["2027-12-30", "2027-12-31", "2028-01-01", "2028-01-02"]
+type Night = Int where 0 <= it <= 2
+type HalfHours = Int where -4 <= it <= 4
+data Airing { night: Night, past_midnight: HalfHours }
+
+fn Airing.minute(self) -> Int { (@night + 1) * 1440 + @past_midnight * 30 }
+
+// Where a log writes its dates. The column may also be there, and be wrong, when it's not needed.
+type Layout = date_column | date_column_and_offsets | own_dates | own_dates_and_wrong_column
+
+fn Airing.row(self, layout: Layout) -> Text {
+  date = days[@minute() / 1440]
+  clock = "{(@minute() / 60 % 24).zero_pad(2)}:{(@minute() % 60).zero_pad(2)}"
+  match layout {
+    :date_column => "{date},{clock},Ana Ruiz\n"
+    :date_column_and_offsets => "{date},{clock}:00-05:00,Ana Ruiz\n"
+    :own_dates => ",{date} {clock},Ana Ruiz\n"
+    :own_dates_and_wrong_column => "{days[@night]},{date}T{clock},Ana Ruiz\n"
+  }
+}
+
+test "wherever a log of several days has its dates, its breaches go by the real gaps" (
+  drawn: List<Airing>,
+  layout: Layout,
+) {
+  airings = drawn + [Airing { night: 0, past_midnight: -4 }, Airing { night: 2, past_midnight: 4 }]
+  var expected = List<(Int, Int)>()
+  for i, a in airings {
+    for j in i + 1..airings.size {
+      if (a.minute() - airings[j].minute()).abs() < 90 { expected.push((i + 2, j + 2)) }
+    }
+  }
+
+  log = "date,time,credit\n" + airings.map(airing => airing.row(layout)).join("")
+  checked = audit_of(catalog_csv, log, day_starts: each(0h, 1h))
+  var reported = List<(Int, Int)>()
+  for breach in checked.breaches {
+    a = checked.plays[breach.first].entry.line
+    b = checked.plays[breach.second].entry.line
+    reported.push((min(a, b), max(a, b)))
+  }
+
+  expect reported.sorted() == expected
 }
 
 test "a damaged file is checked or refused, and never panics" (
