@@ -9,8 +9,6 @@
 - **What is a word?** A run of letters and digits, with any apostrophes inside it. So "Angelo" isn't
   found in "D'Angelo", nor "Ruiz" in "Ruiz's", but "Jay" is found in "Jay-Z" if the catalog has no
   "Jay-Z".
-- **Should a `date` column count?** It's ignored like any other column, so 08:00 on Thursday and
-  08:10 on Friday are a breach. It could be joined to the time, or such a log could be refused.
 - **Should more logs get the warning about midnight?** One that lists 00:10 above 23:50, newest
   first, gets none, and nor does one that gives both the same date. Their breach is missed. Warning
   whenever an artist airs near both ends of a day would also warn about ordinary days.
@@ -26,9 +24,9 @@
 3. No collaborator stays hidden: a catalog name in a credit is only passed over for an overlapping
    name that's at least as long.
 4. A breach is reported exactly when two plays share an artist and start closer together than that
-   artist's window. Each such pair is reported once.
+   artist's window, counting their dates. Each such pair is reported once.
 5. A part of a credit that matches no catalog name is listed, unless it only joins names.
-6. A row that can't be read stops the check. It's never skipped, since that could hide a breach.
+6. No play is ever skipped, since that could hide a breach. A row that can't be read stops the check.
 
 ## Other rules
 - A name's length is its number of characters, not counting spaces.
@@ -48,7 +46,10 @@
   file is refused if two lines of one row, or of the headings, each have as many separators as the
   file's first line. A log is also refused if such a cell has a time that stands alone between
   separators or line breaks.
-- A log that mixes times with and without a date, or with and without a UTC offset, is refused.
+- A log that mixes times with and without a date, or with and without a UTC offset, is refused. A
+  `date` column doesn't make up for the times that lack one.
+- A time with a UTC offset and no date, such as `08:00:00-05:00`, is only read if a date is joined
+  to it.
 - In a log with no dates, the first time that's over 12 hours before the row above gets a warning
   about `--day-starts`. The exit code doesn't change.
 - Fragments are cut at `, ; & + × / | ( ) [ ]`. They're also cut at feat, featuring, ft, vs, versus,

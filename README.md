@@ -22,9 +22,15 @@ Build it with `stet release -o out/credit-splitter`. Then:
 Both files are CSV in UTF-8, with headings in the first row.
 - **The catalog** has the columns `artist` and `window`, or just `artist`. A window is a number of
   minutes, or a length such as `1h30m`.
-- **The log** has `time`, `credit` and, if you like, `title`. Its rows can be in any order. Times
-  are like `14:05`, `14:05:30`, `2027-01-07 14:05` or `2027-01-07T14:05:00-05:00`. A date only
-  counts if it's in the `time` column. On a night when the clocks change, use the last of those forms.
+- **The log** has `time`, `credit` and, if you like, `date` and `title`. Its rows can be in any order.
+  Times are like `14:05`, `14:05:30`, `2027-01-07 14:05` or `2027-01-07T14:05:00-05:00`. On a night
+  when the clocks change, use the last of those forms.
+
+The `date` column is ignored if the times have dates of their own. Otherwise:
+- If its cells differ, each is joined to its row's time, and the report prints both. They must all be
+  real dates like `2027-01-07`, or the log is refused. `--day-starts` has no effect.
+- If they're all the same text, in any form, they only label the broadcast day. The log is read as
+  one with no dates, and `--day-starts` applies.
 
 | Option | What it does |
 |-|-|

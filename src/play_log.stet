@@ -1,9 +1,9 @@
 // The log of what was played, and when.
-import time { TimeOfDay }
+import time { Date, TimeOfDay }
 import ./sheet { Row, Sheet }
 
-// `time` is as the log writes it. `start` is only for comparing with other entries of the same log,
-// since it may have a made-up date or time zone.
+// `time` is as the log writes it, after any date that's joined to it. `start` is only for comparing
+// with other entries of the same log, since it may have a made-up date or time zone.
 pub data Entry { line: Size, time: Text, start: Moment, credit: Text, title: Text }
 
 // Times can only be compared if they're written in the same style.
@@ -13,9 +13,27 @@ table Style | description: Str {
   zoned     | "a UTC offset"
 }
 
+// Whether the times have no dates of their own, and the `date` cells aren't all the same.
+spec fn has_separate_dates(log: Sheet) -> Bool {
+  (every row in log.rows {
+    log.cell(row, "time") is some(cell) and date_of(cell) is none
+  }) and any row in log.rows { log.cell(row, "date") != log.cell(log.rows[0], "date") }
+}
+
+spec fn is_time_of(written: Text, row: Row, log: Sheet) -> Bool {
+  log.cell(row, "time") is some(cell)
+    and if has_separate_dates(log) {
+      log.cell(row, "date") is some(date)
+        and Date.parse(date) is not none
+        and written.bytes == date.bytes + [' '] + cell.bytes
+    } else {
+      written == cell
+    }
+}
+
 spec fn is_entry_of(entry: Entry, row: Row, log: Sheet, day_starts: TimeOfDay) -> Bool {
   entry.line == row.line
-    and log.cell(row, "time") == entry.time
+    and is_time_of(entry.time, row, log)
     and log.cell(row, "credit") == entry.credit
     and entry.title == (log.cell(row, "title") else "")
     and parse_start(entry.time, day_starts) is some((_, start))
@@ -36,18 +54,20 @@ pub fn parse(text: Str, day_starts: TimeOfDay) -> List<Entry> {
   time_column = log.column("time")
   credit_column = log.column("credit")
   title_column = log.columns.find_where(column => column == "title")
+  date_column = column_of_separate_dates(log, time_column)
 
   var entries = List<Entry>(), earlier_style: Style? = none
   for at, row in log.rows {
     invariant entries.size == at
 
-    if row.multiline_cells.any(cell => holds_another_row(cell, day_starts)) {
+    prefix = date_prefix(row, date_column)
+    if row.multiline_cells.any(cell => holds_another_row(cell, prefix, day_starts)) {
       fail row.mistake(sheet.stray_quote_message)
     }
 
-    written = row.cells[time_column]
+    written = prefix + row.cells[time_column]
     (style, start) = parse_start(written, day_starts) else fail row.mistake(
-      "the time \"{written}\" must be like 14:05, 14:05:30 or 2027-01-07 14:05"
+      "the time \"{row.cells[time_column]}\" must be like 14:05, 14:05:30 or 2027-01-07 14:05"
     )
     if earlier_style is some(earlier) and earlier != style {
       fail row.mistake(
@@ -69,6 +89,29 @@ pub fn parse(text: Str, day_starts: TimeOfDay) -> List<Entry> {
   entries
 }
 
+// Returns none if the times have dates of their own, or if the `date` cells are all the same. They
+// then only label the broadcast day, which may run past midnight.
+fn column_of_separate_dates(log: Sheet, time_column: Size) -> Size? {
+  column = try log.columns.find_where(name => name == "date")
+  has_own_dates = log.rows.any(row => date_of(row.cells[time_column]) is not none)
+  is_label = log.rows.all(row => row.cells[column] == log.rows[0].cells[column])
+  if has_own_dates or is_label { none } else { column }
+}
+
+// Returns what goes before the row's time: its date and a space, or nothing.
+fn date_prefix(row: Row, date_column: Size?) -> Text {
+  column = date_column else return ""
+  date = row.cells[column]
+  if Date.parse(date) is none {
+    fail row.mistake("the date \"{date}\" must be a real date like 2027-01-07")
+  }
+
+  date + " "
+}
+
+// Returns the date that a time is written with, whatever its UTC offset.
+fn date_of(written: Str) -> Date? { Date.parse(written.first_bytes("2027-01-07".size)) }
+
 // Returns the first entry with no date whose time is more than 12 hours before the one above it.
 // The log has probably passed midnight there, though it may just be out of order.
 pub fn suspected_midnight(entries: [Entry]) -> Entry? {
@@ -84,9 +127,12 @@ pub fn suspected_midnight(entries: [Entry]) -> Entry? {
 const cell_ends = ascii_set(",;\t|\n")
 
 // The sheet only notices a row that stray quotes have swallowed if it has all its cells. A shorter
-// one still leaves its time in the cell.
-fn holds_another_row(cell: Str, day_starts: TimeOfDay) -> Bool {
-  cell.split_in(cell_ends).any(piece => parse_start(piece.trim(), day_starts) is not none)
+// one still leaves its time in the cell. If that has a UTC offset, it's only a time after `prefix`.
+fn holds_another_row(cell: Str, prefix: Str, day_starts: TimeOfDay) -> Bool {
+  cell.split_in(cell_ends).any(piece => {
+    parse_start(piece.trim(), day_starts) is not none
+      or parse_start("{prefix}{piece.trim()}", day_starts) is not none
+  })
 }
 
 fn parse_start(text: Str, day_starts: TimeOfDay) -> (Style, Moment)? {
@@ -98,7 +144,7 @@ fn parse_start(text: Str, day_starts: TimeOfDay) -> (Style, Moment)? {
 
   if time.parse(text) is some(moment) { return (:zoned, moment) }
   (date, clock) = text.cut(if text.has('T') { 'T' } else { ' ' })
-  (:dated, (try time.Date.parse(date)).at(try parse_clock(try clock)))
+  (:dated, (try Date.parse(date)).at(try parse_clock(try clock)))
 }
 
 // Spreadsheets drop the zero from 08:05.

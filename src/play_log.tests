@@ -69,6 +69,7 @@ test "a row that a stray quote has pulled into a cell is refused" {
     "credit\ttime\n\"Ana\t8:00\nAna\"\t8:10\n",
     "time,credit,title\n8:00,Ana,\"Heroes\n8:10,Mix 12\"\n",
     "time|credit\n8:00|\"Ana\n8:10|Ana\"\n",
+    "date,time,credit\n2027-01-07,08:00:00Z,\"Ana\n08:10:00Z,Ana\"\n2027-01-08,08:00:00Z,Kol\n",
   )
   expect parse(log, TimeOfDay.from_ms_since_midnight(0)) fails Mistake {
     line: 2,
@@ -100,6 +101,35 @@ test "times in different styles are refused" {
     line: 3,
     ..,
   }
+}
+
+// Each row is a date cell and a time cell.
+fn dated_log_of(rows: [Str]) -> List<Entry> {
+  text = "date,time,credit\n" + rows.map(row => "{row},Ana\n").join("")
+  parse(text, TimeOfDay.from_ms_since_midnight(0))
+}
+
+test "of dates that differ, the first that isn't real is refused" {
+  bad = each("", "01/08/2027", "2027-1-8", "2027-02-30", "2027-01-08 00:00", "Friday")
+  expect dated_log_of(["{bad},8:00", "2027-01-07,8:00"]) fails Mistake { line: 2, .. }
+  expect dated_log_of(["2027-01-07,8:00", "{bad},8:00", "x,8:00"]) fails Mistake { line: 3, .. }
+}
+
+test "an empty row doesn't make the dates differ" {
+  expect dated_log_of([]).is_empty()
+  log = "date,time,credit\nThursday,8:00,Ana\n,,\n Thursday ,9:00,Ana\n"
+  expect parse(log, TimeOfDay.from_ms_since_midnight(0)).map(entry => entry.time)
+    == ["8:00", "9:00"]
+}
+
+test "a date column isn't read if the times have dates of their own" {
+  own = each("2027-01-07 8:00", "2027-01-07T08:00:00-05:00")
+  expect dated_log_of(["Thursday,{own}", ",{own}"]).map(entry => entry.time) == [own, own]
+}
+
+test "a date column doesn't excuse a bad time, or times in different styles" {
+  second = each("", "noon", "2027-01-08 8:00", "08:00:00Z")
+  expect dated_log_of(["2027-01-07,8:00", "2027-01-08,{second}"]) fails Mistake { line: 3, .. }
 }
 
 test "a long step back in a log with no dates looks like midnight" {
