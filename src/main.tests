@@ -138,6 +138,24 @@ test "a log that seems to pass midnight gets a warning" with scenarios {
   })
 }
 
+test "a log that seems to pass midnight, newest first, gets a warning" with scenarios {
+  log = "time,credit\n00:10,Ana\n23:50,Ana\n"
+  stdout = "0 separation breaches in 2 plays\n"
+  stderr = "credit-splitter: log.csv: line 3: warning: "
+    + "23:50 is read as over 12 hours from the row above. "
+    + "If the log runs past midnight, set or check --day-starts\n"
+  expect_report(log, "", CommandResult { stdout, stderr }, ana_and_kol)
+}
+
+test "a log that seems to keep its date past midnight gets a warning" with scenarios {
+  log = "time,credit\n2027-01-07 23:50,Ana\n2027-01-07 00:10,Ana\n"
+  stdout = "0 separation breaches in 2 plays\n"
+  stderr = "credit-splitter: log.csv: line 3: warning: "
+    + "2027-01-07 00:10 is read as over 12 hours from the row above. "
+    + "If the log runs past midnight, check the dates\n"
+  expect_report(log, "", CommandResult { stdout, stderr }, ana_and_kol)
+}
+
 test "--day-starts finds a breach across midnight" with scenarios {
   stdout = """
     1 separation breach in 2 plays
