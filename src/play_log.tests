@@ -150,3 +150,22 @@ test "only the first long step back is named, and it's measured from the row jus
   expect suspected_midnight(log_of(["23:00", "12:00", "01:00"])) is none
   expect suspected_midnight(log_of(["01:00", "23:00"])) is none
 }
+
+type UnderSixHours = Int where 1 <= it < 6 * 3600
+
+test "two plays around a midnight that the log doesn't show are read right, or get a warning" (
+  before: UnderSixHours,
+  after: UnderSixHours,
+  day_starts: SecondOfDay,
+  is_newest_first: Bool,
+) {
+  (date, offset) = each(("", ""), ("2027-01-07 ", ""), ("2027-01-07T", "-05:00"))
+  var times = [86_400 - before, after].map(
+    second => "{date}{written_clock(second).pad_start(8, '0')}{offset}"
+  )
+  if is_newest_first { times.reverse() }
+
+  entries = log_of([times[0], times[1]], written_clock(day_starts).pad_start(8, '0'))
+  read_gap = max(entries[0].start - entries[1].start, entries[1].start - entries[0].start)
+  expect (suspected_midnight(entries) is none) == (read_gap == 1s * (before + after))
+}
