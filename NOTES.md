@@ -9,9 +9,6 @@
 - **What is a word?** A run of letters and digits, with any apostrophes inside it. So "Angelo" isn't
   found in "D'Angelo", nor "Ruiz" in "Ruiz's", but "Jay" is found in "Jay-Z" if the catalog has no
   "Jay-Z".
-- **Should more logs get the warning about midnight?** One that lists 00:10 above 23:50, newest
-  first, gets none, and nor does one that gives both the same date. Their breach is missed. Warning
-  whenever an artist airs near both ends of a day would also warn about ordinary days.
 - **Should a credit that's only marks be listed?** A "-" is taken to mean no artist, so it isn't. But
   then neither is a ditto mark, nor the band "+/-" if the catalog lacks it.
 - **Should a cell that only begins with a quoted part be read?** `"Weird Al" Yankovic` isn't valid CSV
@@ -50,8 +47,8 @@
   `date` column doesn't make up for the times that lack one.
 - A time with a UTC offset and no date, such as `08:00:00-05:00`, is only read if a date is joined
   to it.
-- In a log with no dates, the first time that's over 12 hours before the row above gets a warning
-  about `--day-starts`. The exit code doesn't change.
+- The warning about midnight measures a gap as the check does, after `--day-starts` and any UTC
+  offsets. It compares dates as they're written, and not in UTC.
 - Fragments are cut at `, ; & + × / | ( ) [ ]`. They're also cut at feat, featuring, ft, vs, versus,
   and, with, meets, pres, presents, w/, f/ and x, if there's a name on each side. Of two such words
   in a row, the second is taken for a name. An x has to be right beside both names. Periods,

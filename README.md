@@ -42,6 +42,10 @@ It exits with 0 if there's no breach, 1 if there is, 2 for a bad file or option,
 couldn't be written. A closed pipe, as after `| head`, ends it quietly with 141. A fragment never
 counts as an artist, so read that list even after a 0.
 
+It warns once about midnight, at the first row that's read as over 12 hours from the row above,
+earlier or later, where both have no date or the same date. Set or check `--day-starts` if there are
+no dates, and otherwise check the dates. The warning changes neither the report nor the exit code.
+
 ## What's proved and what's tested
 The proofs cover runs that finish. They don't rule out a crash, or the refusal of a good file.
 

@@ -54,10 +54,12 @@ fn run(options: Options) -> Bool {
   station = load(options.catalog, text => catalog.parse(text, options.window))
   entries = load(options.log, text => play_log.parse(text, options.day_starts))
   if play_log.suspected_midnight(entries) is some(entry) {
+    has_date = play_log.date_of(entry.time) is not none
+    advice = if has_date { "check the dates" } else { "set or check --day-starts" }
     print_message(
       "{options.log.text()}: line {entry.line}: warning: "
-        + "{entry.time} is read as earlier than the row above. "
-        + "If the log runs past midnight, use --day-starts"
+        + "{entry.time} is read as over 12 hours from the row above. "
+        + "If the log runs past midnight, {advice}"
     )
   }
 

@@ -133,8 +133,8 @@ test "a log that seems to pass midnight gets a warning" with scenarios {
   expect_report(overnight, "", CommandResult {
     stdout: "0 separation breaches in 2 plays\n",
     stderr: "credit-splitter: log.csv: line 3: warning: "
-      + "00:10 is read as earlier than the row above. "
-      + "If the log runs past midnight, use --day-starts\n",
+      + "00:10 is read as over 12 hours from the row above. "
+      + "If the log runs past midnight, set or check --day-starts\n",
   })
 }
 
@@ -154,6 +154,23 @@ test "a log that seems to keep its date past midnight gets a warning" with scena
     + "2027-01-07 00:10 is read as over 12 hours from the row above. "
     + "If the log runs past midnight, check the dates\n"
   expect_report(log, "", CommandResult { stdout, stderr }, ana_and_kol)
+}
+
+test "a joined date can get the warning, which leaves the report and the exit code alone"
+    with scenarios {
+  log = "date,time,credit\n2027-01-06,23:55,Ana\n2027-01-07,00:05,Ana\n2027-01-07,23:50,Kol\n"
+  stdout = """
+    1 separation breach in 3 plays
+
+    10m apart: Ana (window 1h30m)
+      2027-01-06 23:55  Ana (line 2)
+      2027-01-07 00:05  Ana (line 3)
+
+    """
+  stderr = "credit-splitter: log.csv: line 4: warning: "
+    + "2027-01-07 23:50 is read as over 12 hours from the row above. "
+    + "If the log runs past midnight, check the dates\n"
+  expect_report(log, "", CommandResult { exit_code: 1, stdout, stderr }, ana_and_kol)
 }
 
 test "--day-starts finds a breach across midnight" with scenarios {

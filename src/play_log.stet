@@ -110,15 +110,17 @@ fn date_prefix(row: Row, date_column: Size?) -> Text {
 }
 
 // Returns the date that a time is written with, whatever its UTC offset.
-fn date_of(written: Str) -> Date? { Date.parse(written.first_bytes("2027-01-07".size)) }
+pub fn date_of(written: Str) -> Date? { Date.parse(written.first_bytes("2027-01-07".size)) }
 
-// Returns the first entry with no date whose time is more than 12 hours before the one above it.
-// The log has probably passed midnight there, though it may just be out of order.
+// Returns the first entry that's over 12 hours from the one above it, where both have the same date
+// or neither has one. The log may have passed midnight there, or may just be sparse or out of
+// order.
 pub fn suspected_midnight(entries: [Entry]) -> Entry? {
   for at in 1..entries.size {
+    above = entries[at - 1]
     entry = entries[at]
-    has_no_date = parse_clock(entry.time) is not none
-    if has_no_date and entries[at - 1].start - entry.start > 12h { return entry }
+    is_far = entry.start - above.start > 12h or above.start - entry.start > 12h
+    if is_far and date_of(entry.time) == date_of(above.time) { return entry }
   }
 
   none

@@ -136,19 +136,30 @@ test "a long step back in a log with no dates looks like midnight" {
   expect suspected_midnight(log_of(["22:00", "23:50", "00:10"]))?.line == 4
   expect suspected_midnight(log_of(["23:50", "00:10"], day_starts: "06:00")) is none
   expect suspected_midnight(log_of(["09:00", "08:00"])) is none
-  expect suspected_midnight(log_of(["2027-01-07 23:50", "2027-01-07 00:10"])) is none
   expect suspected_midnight(log_of([])) is none
 }
 
-test "a step back of just over 12 hours looks like midnight, and one of 12 doesn't" {
+test "a long step looks like midnight within one date, as it's written, and not between two" {
+  expect suspected_midnight(log_of(["2027-01-07 23:50", "2027-01-07 00:10"]))?.line == 3
+  expect suspected_midnight(log_of(["2027-01-07 08:00", "2027-01-08 08:10"])) is none
+  expect suspected_midnight(dated_log_of(["2027-01-08,23:50", "2027-01-07,0:10"])) is none
+
+  // In UTC, these are on the same date.
+  expect suspected_midnight(log_of(["2027-01-07T20:00:00-05:00", "2027-01-08T10:00:00-05:00"]))
+    is none
+}
+
+test "a step of just over 12 hours looks like midnight, either way, and one of 12 doesn't" {
+  expect suspected_midnight(log_of(["08:00", "20:00:01"]))?.line == 3
+  expect suspected_midnight(log_of(["08:00", "20:00"])) is none
   expect suspected_midnight(log_of(["20:00:01", "08:00"]))?.line == 3
   expect suspected_midnight(log_of(["20:00", "08:00"])) is none
 }
 
-test "only the first long step back is named, and it's measured from the row just above" {
+test "only the first long step is named, and it's measured from the row just above" {
   expect suspected_midnight(log_of(["23:00", "01:00", "23:00", "01:00"]))?.line == 3
   expect suspected_midnight(log_of(["23:00", "12:00", "01:00"])) is none
-  expect suspected_midnight(log_of(["01:00", "23:00"])) is none
+  expect suspected_midnight(log_of(["01:00", "23:00", "01:00"]))?.line == 3
 }
 
 type UnderSixHours = Int where 1 <= it < 6 * 3600
