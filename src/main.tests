@@ -93,6 +93,28 @@ test "a fragment is listed once, with its lines and suggestions, and causes no b
   expect_report(log, "", CommandResult { stdout })
 }
 
+test "a credit that's only marks is listed whole, and an empty one isn't" with scenarios {
+  log = "time,credit\n08:00,+/-\n08:10,-\n08:20,\n08:30,Ana -\n08:40,+/-\n"
+  stdout = """
+    0 separation breaches in 5 plays
+
+    2 fragments match no catalog name
+
+    "+/-" (lines 2, 6)
+    "-" (line 3)
+
+    """
+  expect_report(log, "", CommandResult { stdout }, ana_and_kol)
+}
+
+// The last two are accents with no letter, so nothing is left of them to compare.
+test "a ditto mark is listed, however it's typed" with scenarios {
+  log = "time,credit\n08:00,\"\"\"\"\n08:10,”\n08:20,¨\n08:30,\u{2dd}\n"
+  stdout = "0 separation breaches in 4 plays\n\n3 fragments match no catalog name\n\n"
+    + "\"\"\" (lines 2, 3)\n\"¨\" (line 4)\n\"\u{2dd}\" (line 5)\n"
+  expect_report(log, "", CommandResult { stdout }, ana_and_kol)
+}
+
 test "every suggestion is printed, with the closest first" with scenarios {
   stdout = """
     0 separation breaches in 1 play
