@@ -105,6 +105,49 @@ test "wherever a log of several days has its dates, its breaches go by the real 
   expect reported.sorted() == expected
 }
 
+const visible_bits: List<Text> = [
+  "Ruiz",
+  "Zoe",
+  "feat",
+  "x",
+  "w",
+  ",",
+  "&",
+  "+",
+  "/",
+  "(",
+  "]",
+  ".",
+  "…",
+  "-",
+  "—",
+  ":",
+  "\"",
+  "'",
+  "¨",
+  "\u{301}",
+]
+
+const unseen_bits: List<Text> = [" ", "\t", "\u{a0}", "\u{ad}", "\u{200b}", "\u{200d}", "\u{1b}"]
+type Bits = List<u8> where it.size <= 4
+
+test "a credit gives an artist or a listed fragment just if it has anything visible" (
+  credits: List<Bits>,
+) {
+  bits = visible_bits + unseen_bits
+  drawn = credits.map(picks => picks.map(pick => bits[Int(pick) % bits.size]))
+  rows = drawn.map(parts => "8:00,\"{parts.join("").replace("\"", "\"\"")}\"\n")
+  checked = audit_of(catalog_csv, "time,credit\n" + rows.join(""))
+
+  expect checked.plays.size == drawn.size
+  for play in checked.plays {
+    parts = drawn[play.entry.line - 2]
+    is_listed = checked.unmatched.any(fragment => fragment.lines.has(play.entry.line))
+    is_visible = parts.any(part => visible_bits.has(part))
+    expect (parts, is_listed or not play.artists.is_empty()) == (parts, is_visible)
+  }
+}
+
 test "a damaged file is checked or refused, and never panics" (
   position: u16,
   new: Char,
