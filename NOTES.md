@@ -9,8 +9,6 @@
 - **What is a word?** A run of letters and digits, with any apostrophes inside it. So "Angelo" isn't
   found in "D'Angelo", nor "Ruiz" in "Ruiz's", but "Jay" is found in "Jay-Z" if the catalog has no
   "Jay-Z".
-- **Should a credit that's only marks be listed?** A "-" is taken to mean no artist, so it isn't. But
-  then neither is a ditto mark, nor the band "+/-" if the catalog lacks it.
 - **Should a cell that only begins with a quoted part be read?** `"Weird Al" Yankovic` isn't valid CSV
   unless the whole cell is quoted, so the file is refused. It could be taken as it's written.
 
@@ -22,7 +20,8 @@
    name that's at least as long.
 4. A breach is reported exactly when two plays share an artist and start closer together than that
    artist's window, counting their dates. Each such pair is reported once.
-5. A part of a credit that matches no catalog name is listed, unless it only joins names.
+5. A part of a credit that matches no catalog name is listed, unless it only joins names. Every
+   credit with anything visible in it gives an artist or a listed fragment.
 6. No play is ever skipped, since that could hide a breach. A row that can't be read stops the check.
 
 ## Other rules
@@ -53,6 +52,8 @@
   and, with, meets, pres, presents, w/, f/ and x, if there's a name on each side. Of two such words
   in a row, the second is taken for a name. An x has to be right beside both names. Periods,
   ellipses, dashes, colons and quotes at a fragment's ends are dropped.
+- A credit that gives no artist and no other fragment, such as `+/-` or `-`, is listed whole. Spaces,
+  control characters and invisible ones list nothing. An accent with no letter counts as visible.
 - A fragment is listed once, with each line that has it, and up to three suggestions. First come the
   names, or words of names, that are within one typo for every three characters. Then come names
   that it could be short for. If nothing is that close, there are no suggestions.

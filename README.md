@@ -56,7 +56,7 @@ The proofs cover runs that finish. They don't rule out a crash, or the refusal o
 | Names | The names that count in a credit start and end on word boundaries, and never overlap, so a name inside a longer one isn't counted again. A name that the search found is only passed over for an overlapping one that's longer, or as long and starts no later. Length is the name's number of characters, without spaces. | That the search finds every place where a name occurs. |
 | Plays | Each row of the log becomes one play, which has the artists that were matched in its own credit, once each, and no others. | |
 | Breaches | A breach is found exactly when two of those plays share an artist and start closer together than that artist's window. Each pair is found once, with every such artist. | |
-| Fragments | Every word or mark of a credit that's in no matched name is in a fragment, except for joining words, such as feat and x, and a few marks. No part of a matched name is in one. | Which words and marks those are, and that a joining word is only left out between two names. Gathering the fragments of the whole log, and the suggestions. |
+| Fragments | Every word or mark of a credit that's in no matched name is in a fragment, except for joining words, such as feat and x, and a few marks. No part of a matched name is in one. Each play whose credit has anything visible has an artist, or has its line under a listed fragment. | Which words and marks those are, which characters are visible, and that a joining word is only left out between two names. That each fragment of the log is listed under its own text, and the suggestions. |
 | The result | The check is given all the rows that were read, and the report is given its result. A check only exits with 0 or 1 after the report has been written, and with 0 just if it found no breach. If writing fails, it exits with 3. | What the report says. The options, the warning about midnight, and the exit code 2. |
 
 **Checked on every run:** each match that the search reports on whole words is compared with its

@@ -34,6 +34,13 @@ spec fn is_named_in(tokens: [Token], artist: Artist, station: Catalog) -> Bool {
   }
 }
 
+// Whether the play has an artist or a listed fragment, or else has nothing to see in its credit.
+spec fn is_accounted_for(play: Play, unmatched: [Unmatched]) -> Bool {
+  not words.has_anything_visible(play.entry.credit)
+    or not play.artists.is_empty()
+    or any listed in unmatched { listed.lines.has(play.entry.line) }
+}
+
 fn artists_of(found: [Mention], station: Catalog) -> List<Artist> {
   claim are_artists_of(result, found, station)
 
@@ -67,6 +74,11 @@ pub fn run(station: Catalog, entries: [Entry]) -> Audit {
     }
   }
 
+  // No credit passes without a word.
+  claim if succeeds {
+    every play in result.plays { is_accounted_for(play, result.unmatched) }
+  }
+
   // The breaches are those of these plays: none is false, missed or repeated.
   claim if succeeds { separation.are_breaches_of(result.breaches, result.plays) }
 
@@ -80,6 +92,7 @@ pub fn run(station: Catalog, entries: [Entry]) -> Audit {
       }
     }
 
+    invariant every play in plays { is_accounted_for(play, unmatched.values()) }
     invariant plays.map(play => play.entry) == entries[..at]
     invariant every play in plays {
       are_artists_of(play.artists, finder.find(words.tokenize(play.entry.credit)), station)
@@ -89,7 +102,10 @@ pub fn run(station: Catalog, entries: [Entry]) -> Audit {
     found = finder.find(tokens)
     plays.push(Play { entry, artists: artists_of(found, station) })
 
-    for fragment in fragments.find(entry.credit, tokens, found) {
+    for done, fragment in fragments.find(entry.credit, tokens, found) {
+      invariant every play in plays[..at] { is_accounted_for(play, unmatched.values()) }
+      invariant done == 0 or is_accounted_for(plays[at], unmatched.values())
+
       edit listed = unmatched.get_or_insert_by(fragment.key, () => Unmatched {
         text: fragment.text,
         closest_names: suggester.closest(fragment.key).map(artist => station.artists[artist].name),

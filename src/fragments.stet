@@ -40,7 +40,13 @@ spec fn is_quoted_from(fragment: Fragment, credit: Str, tokens: [Token]) -> Bool
 }
 
 pub fn find(credit: Str, tokens: [Token], found: [Mention]) -> List<Fragment> {
-  claim every fragment in result { is_quoted_from(fragment, credit, tokens) }
+  claim every fragment in result {
+    is_quoted_from(fragment, credit, tokens)
+      or (found.is_empty() and result.size == 1 and fragment.text == credit)
+  }
+
+  // No credit vanishes.
+  claim if words.has_anything_visible(credit) { not (found.is_empty() and result.is_empty()) }
 
   // Whatever matches no name is listed, unless it's one of the joining words or marks.
   claim every at in 0..tokens.size {
@@ -63,7 +69,18 @@ pub fn find(credit: Str, tokens: [Token], found: [Mention]) -> List<Fragment> {
     start = end + 1
   }
 
+  if found.is_empty() and fragments.is_empty() and words.has_anything_visible(credit) {
+    return [whole_fragment(credit, tokens)]
+  }
+
   fragments
+}
+
+// Accents with no letter, such as the ditto mark ¨, give no tokens. They're compared as they're
+// written, since an empty key would be close to every name.
+fn whole_fragment(credit: Str, tokens: [Token]) -> Fragment {
+  key = if tokens.is_empty() { copy credit } else { words.key_of(tokens) }
+  Fragment { start: 0, end: tokens.size, text: credit, key }
 }
 
 // Says of each token whether it's part of a matched name, or only joins names.

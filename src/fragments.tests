@@ -8,7 +8,7 @@ fn fragments_of(credit: Str) -> List<Text> {
 test "what only joins names isn't a fragment" {
   joiner = each(" feat. ", " (Ft. ", " VS ", " x ", " w/ ", ", and ", " & ", " - ", "/")
   expect fragments_of("Ana Ruiz{joiner}DJ Kol").is_empty()
-  expect fragments_of(each("", "-", "Simon & Garfunkel")).is_empty()
+  expect fragments_of(each("", "Simon & Garfunkel")).is_empty()
 }
 
 // The next tests write out the lists in NOTES.md, so that a change to the code's own lists shows.
@@ -49,6 +49,13 @@ test "each unknown name is a fragment, as it was written" {
 
 test "a name that's only symbols is a fragment" {
   expect fragments_of("Ana Ruiz feat. !!!") == ["!!!"]
+}
+
+test "a credit that gives nothing else is a fragment, marks and all" {
+  credit = each("-", "+/-", "( … )", "\"-\"", "\u{301}")
+  expect fragments_of(credit) == [credit]
+  expect fragments_of("Ana Ruiz {credit}").is_empty()
+  expect fragments_of("Zoe, {credit}") == ["Zoe"]
 }
 
 test "a joining word that has nothing to join is part of a name" {

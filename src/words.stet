@@ -136,6 +136,11 @@ pub spec fn is_key_of(key: Str, tokens: [Token]) -> Bool {
   key == tokens.map(token => token.key).join(" ")
 }
 
+// This goes by characters and not tokens, since an accent with no letter can be seen too.
+pub fn has_anything_visible(text: Str) -> Bool {
+  text.char_list().any(c => kind_of(c) is not :space | :invisible)
+}
+
 // An apostrophe between letters is part of the word, as in D'Angelo.
 fn continues_word(rest: [Glyph]) -> Bool {
   match rest {
