@@ -271,6 +271,19 @@ test "a title can't send escapes to the terminal, or add a line" with scenarios 
   expect_report(log, "", CommandResult { exit_code: 1, stdout })
 }
 
+test "a line of only spaces is left out of either file, and still counts as a line" with scenarios {
+  log = "time,credit\n08:00,Ana\n   \n08:10,Ana\n"
+  stdout = """
+    1 separation breach in 2 plays
+
+    10m apart: Ana (window 1h30m)
+      08:00  Ana (line 2)
+      08:10  Ana (line 4)
+
+    """
+  expect_report(log, "", CommandResult { exit_code: 1, stdout }, "artist,window\n \nAna,90\n")
+}
+
 test "a bad row stops the check, and is named by its file and line" with scenarios {
   expect_report("time,credit\n08:00,Ruiz\nnoon,Ruiz\n", "", CommandResult {
     exit_code: 2,
