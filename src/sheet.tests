@@ -91,3 +91,30 @@ test "any mix of line ends gives the same rows, on the same lines" (
   expect parse(text).rows
     == List.filled_by(ends.size, at => Row { line: first_line + at, cells: cells.map(c => copy c) })
 }
+
+table Blank | text: Str {
+  empty     | ""
+  spaces    | "   "
+  tab       | " \t"
+  no_break  | "\u{a0}\u{3000}"
+}
+
+fn lines_of(blanks: [Blank]) -> Text { blanks.map(blank => "{blank.text}\n").join("") }
+
+test "blank lines change only the line numbers, wherever they are, and stay if they're in a cell" (
+  above: List<Blank>,
+  between: List<Blank>,
+  inside: List<Blank>,
+  last: Blank,
+) {
+  mark = each(",", ";", "\t")
+  cell = "\"Hi\"\n{lines_of(inside)}"
+  text = "{lines_of(above)}a{mark}b{mark}c\n"
+    + "1{mark}12\" Mix{mark}3\n{lines_of(between)}"
+    + "4{mark}5{mark}\"{cell.replace("\"", "\"\"")}6\"\n{last.text}"
+
+  read = parse(text)
+  expect read.columns == ["a", "b", "c"]
+  expect read.rows.map(row => row.cells) == [["1", "12\" Mix", "3"], ["4", "5", "{cell}6"]]
+  expect read.rows.map(row => row.line) == [above.size + 2, above.size + between.size + 3]
+}
