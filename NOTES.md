@@ -37,6 +37,8 @@
   is one with no artists.
 - Cells can be separated by commas, semicolons, tabs or bars. Headings can be in any case, and other
   columns are ignored. Empty rows are left out, and a play may have an empty credit.
+- A line of only spaces, of any kind, or tabs is an empty row, even above the headings. Later lines
+  keep their numbers. Inside a quoted cell, it's part of that cell.
 - Lines can end with LF, CR LF or CR, in any mix.
 - A quoted cell can have line breaks, unless it looks as if stray quotes have swallowed a row. So a
   file is refused if two lines of one row, or of the headings, each have as many separators as the

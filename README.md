@@ -51,7 +51,7 @@ The proofs cover runs that finish. They don't rule out a crash, or the refusal o
 
 | Step | Proved | Only tested |
 |-|-|-|
-| Reading the files | Unless a file is refused, no CSV record below its headings is skipped, except one whose cells are all blank. Each row of the log keeps its own time, credit and title. Each row of the catalog has its artist listed, with that row's window or else the default, and nobody else is listed. | Getting its text from the disk, telling where lines end, guessing the separator, accepting stray quotes, and noticing a row that they've swallowed. Reading headings, line numbers, and what a time or a window means. Which files are refused. |
+| Reading the files | Unless a file is refused, no CSV record below its headings is skipped, except one whose cells are all blank. Each row of the log keeps its own time, credit and title. Each row of the catalog has its artist listed, with that row's window or else the default, and nobody else is listed. | Getting its text from the disk, telling where lines end and which are only spaces, guessing the separator, accepting stray quotes, and noticing a row that they've swallowed. Reading headings, line numbers, and what a time or a window means. Which files are refused. |
 | Words | A name or a credit is cut into whole words and single marks, never inside a word. None is lost, unless nothing is left of it once accents are ignored. | Which characters are letters, apostrophes, spaces or invisible. Ignoring case, accents and typography. |
 | Names | The names that count in a credit start and end on word boundaries, and never overlap, so a name inside a longer one isn't counted again. A name that the search found is only passed over for an overlapping one that's longer, or as long and starts no later. Length is the name's number of characters, without spaces. | That the search finds every place where a name occurs. |
 | Plays | Each row of the log becomes one play, which has the artists that were matched in its own credit, once each, and no others. | |

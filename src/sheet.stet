@@ -55,12 +55,24 @@ pub fn Row.mistake(self, message: Str) -> Mistake { Mistake { line: @line, messa
 
 // Only the headings say what the separator is, since names are full of commas and semicolons.
 fn separator_of(text: Str) -> csv.Separator {
-  (headings, _) = with_plain_lines(text).trim_start().cut('\n')
+  (headings, _) = unicode.trim(with_plain_lines(text)).cut('\n')
   csv.guess_separator(headings)
 }
 
 fn as_strict_csv(text: Str) -> Text {
-  csv.repair(with_plain_lines(text), separator_of(text), leniency)
+  with_blank_lines_emptied(csv.repair(with_plain_lines(text), separator_of(text), leniency))
+}
+
+// The reader skips an empty line, but takes one of spaces for a row that's too short. In strict
+// CSV, a line is inside a cell if an odd number of quotes come before it.
+fn with_blank_lines_emptied(strict: Str) -> Text {
+  var lines = strict.split('\n').list(), is_in_cell = false
+  for edit line in lines {
+    if not is_in_cell and unicode.trim(line).is_empty() { line = "" }
+    if line.count("\"") % 2 == 1 { is_in_cell = not is_in_cell }
+  }
+
+  lines.join("\n")
 }
 
 // Drops any byte-order mark, and ends each line with LF. A line may have ended with CR, with CR LF,
