@@ -1,16 +1,8 @@
 # Notes
 
 ## Open questions
-- **Two names overlap, and neither is inside the other.** In "Ana Ruiz Brothers Band", is it
-  "Ana Ruiz" or "Ruiz Brothers Band"? The longer wins wherever it starts, and of two that are as
-  long, the earlier. The words that are left over can still match a shorter name.
-- **Do case and accents tell artists apart?** Credits are messy, so they don't: "BEYONCE" is
-  "Beyoncé". A catalog therefore can't hold two artists whose names differ only in that way.
-- **What is a word?** A run of letters and digits, with any apostrophes inside it. So "Angelo" isn't
-  found in "D'Angelo", nor "Ruiz" in "Ruiz's", but "Jay" is found in "Jay-Z" if the catalog has no
-  "Jay-Z".
-- **Should a cell that only begins with a quoted part be read?** `"Weird Al" Yankovic` isn't valid CSV
-  unless the whole cell is quoted, so the file is refused. It could be taken as it's written.
+- **Should a credit that's only marks get suggestions?** It's listed by the usual rules, in which a
+  mark is a word of a name. So "-" gets "maybe Jay-Z", and a ditto mark "maybe Guns N' Roses".
 
 ## Rules that must always hold
 1. The names that are matched in one credit never overlap, so a name that lies inside a longer
@@ -25,7 +17,14 @@
 6. No play is ever skipped, since that could hide a breach. A row that can't be read stops the check.
 
 ## Other rules
-- A name's length is its number of characters, not counting spaces.
+- Of two names that overlap, the longer wins wherever it starts, and then the earlier. So "Ana Ruiz
+  Brothers Band" credits "Ruiz Brothers Band" and not "Ana Ruiz". The words that are left over can
+  still match a shorter name. A name's length is its number of characters, not counting spaces.
+- Case and accents don't tell artists apart: "BEYONCE" is "Beyoncé". A catalog therefore can't hold
+  two artists whose names differ only in that way.
+- A word is a run of letters and digits, and an apostrophe inside it is part of it. So "Angelo" isn't
+  found in "D'Angelo", nor "Ruiz" in "Ruiz's", but "Jay" is found in "Jay-Z" if the catalog has no
+  "Jay-Z".
 - Punctuation is part of a name, so "Jay Z" isn't "Jay-Z", and "and" isn't "&". Spacing around
   punctuation, the style of quotes (even single or double), dashes and ellipses, and invisible
   characters make no difference. So "Guns N'Roses" is "Guns N' Roses".
@@ -40,6 +39,7 @@
 - A line of only spaces, of any kind, or tabs is an empty row, even above the headings. Later lines
   keep their numbers. Inside a quoted cell, it's part of that cell.
 - Lines can end with LF, CR LF or CR, in any mix.
+- A cell that only begins with a quoted part, as `"Weird Al" Yankovic` does, gets its file refused.
 - A quoted cell can have line breaks, unless it looks as if stray quotes have swallowed a row. So a
   file is refused if two lines of one row, or of the headings, each have as many separators as the
   file's first line. A log is also refused if such a cell has a time that stands alone between

@@ -32,6 +32,11 @@ The `date` column is ignored if the times have dates of their own. Otherwise:
 - If they're all the same text, in any form, they only label the broadcast day. The log is read as
   one with no dates, and `--day-starts` applies.
 
+A cell that begins with a quote has to be quoted as a whole, with its own quotes doubled. So
+`"Weird Al" Yankovic` is refused, and is written like this:
+
+    08:00,"""Weird Al"" Yankovic"
+
 | Option | What it does |
 |-|-|
 | `--window 60` | Sets the window of artists that have none in the catalog. The default is 90 minutes. |
@@ -45,6 +50,13 @@ counts as an artist, so read that list even after a 0.
 It warns once about midnight, at the first row that's read as over 12 hours from the row above,
 earlier or later, where both have no date or the same date. Set or check `--day-starts` if there are
 no dates, and otherwise check the dates. The warning changes neither the report nor the exit code.
+
+## Limits
+- Times are on the 24-hour clock. `2:05 PM` is refused, and `2:05` is five past two in the morning.
+- A date is a calendar date. A play at 00:10 needs the new day's date, even if it's part of the
+  evening's broadcast. `--day-starts` never moves a time that has a date.
+- The warning about midnight is only a guess. A log that's sparse or out of order can get it for no
+  reason, and one that passes midnight with no step of over 12 hours doesn't get it.
 
 ## What's proved and what's tested
 The proofs cover runs that finish. They don't rule out a crash, or the refusal of a good file.

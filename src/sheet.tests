@@ -9,6 +9,12 @@ test "quotes protect a comma, and a quote inside a cell is just text" {
     == ["12\" Mix", "Earth, Wind & Fire"]
 }
 
+test "a cell that begins with a quote is refused, unless it's quoted as a whole" {
+  expect parse("a,b\n1,\"Weird Al\" Yankovic\n") fails Mistake { line: 2, .. }
+  expect parse("a,b\n1,\"\"\"Weird Al\"\" Yankovic\"\n").rows[0].cells
+    == ["1", "\"Weird Al\" Yankovic"]
+}
+
 test "a semicolon in a name isn't taken for the separator" {
   expect parse("artist\nA;B\nC;D\n").rows.map(row => row.cells[0]) == ["A;B", "C;D"]
 }
