@@ -24,3 +24,11 @@ test "$(grep -c '^1h29m apart: Band [0-9]* (window 1h30m)$' out)" = 1351
 grep -qx '404 fragments match no catalog name' out
 test "$(grep -c '^"Bnad [0-9]*" (line [0-9]*)$' out)" = 404
 test "$(grep -A 1 '^"Bnad 50100"' out | tail -n 1)" = '  maybe Band 50100'
+
+# The same plays give the same report if their dates are in a column of their own.
+sed -e '1s/^/date,/' -e '2,$s/ /,/' log.csv > dated.csv
+code=0
+"$PROGRAM" catalog.csv dated.csv > dated_out 2> err || code=$?
+test "$code" = 1
+cmp out dated_out
+test ! -s err
