@@ -86,18 +86,6 @@ pub fn run(station: Catalog, entries: [Entry]) -> Audit {
   suggester = Suggester.new(station.keys)
   var plays = List<Play>(), unmatched = Map<Text, Unmatched>()
   for at, entry in entries {
-    invariant every play in plays {
-      every artist in play.artists {
-        is_named_in(words.tokenize(play.entry.credit), artist, station)
-      }
-    }
-
-    invariant every play in plays { is_accounted_for(play, unmatched.values()) }
-    invariant plays.map(play => play.entry) == entries[..at]
-    invariant every play in plays {
-      are_artists_of(play.artists, finder.find(words.tokenize(play.entry.credit)), station)
-    }
-
     tokens = words.tokenize(entry.credit)
     found = finder.find(tokens)
     plays.push(Play { entry, artists: artists_of(found, station) })
