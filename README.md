@@ -53,8 +53,8 @@ no dates, and otherwise check the dates. The warning changes neither the report 
 
 ## Limits
 - Times are on the 24-hour clock. `2:05 PM` is refused, and `2:05` is five past two in the morning.
-- A date is a calendar date. A play at 00:10 needs the new day's date, even if it's part of the
-  evening's broadcast. `--day-starts` never moves a time that has a date.
+- A date is a calendar date, unless it's only a label. A play at 00:10 needs the new day's date, even
+  if it's part of the evening's broadcast. `--day-starts` never moves a time that has a date.
 - The warning about midnight is only a guess. A log that's sparse or out of order can get it for no
   reason, and one that passes midnight with no step of over 12 hours doesn't get it.
 
@@ -63,7 +63,7 @@ The proofs cover runs that finish. They don't rule out a crash, or the refusal o
 
 | Step | Proved | Only tested |
 |-|-|-|
-| Reading the files | Unless a file is refused, no CSV record below its headings is skipped, except one whose cells are all blank. Each row of the log keeps its own time, credit and title. Each row of the catalog has its artist listed, with that row's window or else the default, and nobody else is listed. | Getting its text from the disk, telling where lines end and which are only spaces, guessing the separator, accepting stray quotes, and noticing a row that they've swallowed. Reading headings, line numbers, and what a time or a window means. Which files are refused. |
+| Reading the files | Unless a file is refused, no CSV record below its headings is skipped, except one whose cells are all blank. Each row of the log keeps its own time, credit and title. Its date is joined to its time just if the `date` cells differ and no time has a date of its own. Each row of the catalog has its artist listed, with that row's window or else the default, and nobody else is listed. | Getting its text from the disk, telling where lines end and which are only spaces, guessing the separator, accepting stray quotes, and noticing a row that they've swallowed. Reading headings, line numbers, whether a time has a date, and what a date, a time or a window means. Which files are refused. |
 | Words | A name or a credit is cut into whole words and single marks, never inside a word. None is lost, unless nothing is left of it once accents are ignored. | Which characters are letters, apostrophes, spaces or invisible. Ignoring case, accents and typography. |
 | Names | The names that count in a credit start and end on word boundaries, and never overlap, so a name inside a longer one isn't counted again. A name that the search found is only passed over for an overlapping one that's longer, or as long and starts no later. Length is the name's number of characters, without spaces. | That the search finds every place where a name occurs. |
 | Plays | Each row of the log becomes one play, which has the artists that were matched in its own credit, once each, and no others. | |
