@@ -1,8 +1,7 @@
 # Notes
 
 ## Open questions
-- **Should a credit that's only marks get suggestions?** It's listed by the usual rules, in which a
-  mark is a word of a name. So "-" gets "maybe Jay-Z", and a ditto mark "maybe Guns N' Roses".
+None.
 
 ## Rules that must always hold
 1. The names that are matched in one credit never overlap, so a name that lies inside a longer
@@ -10,11 +9,14 @@
 2. Each matched name starts and ends on a word boundary.
 3. No collaborator stays hidden: a catalog name in a credit is only passed over for an overlapping
    name that's at least as long.
-4. A breach is reported exactly when two plays share an artist and start closer together than that
-   artist's window, counting their dates. Each such pair is reported once.
+4. A breach is reported exactly when two plays count for the same artist and start closer together
+   than that artist's window, counting their dates. Each such pair is reported once.
 5. A part of a credit that matches no catalog name is listed, unless it only joins names. Every
    credit with anything visible in it gives an artist or a listed fragment.
 6. No play is ever skipped, since that could hide a breach. A row that can't be read stops the check.
+7. A play counts for just the artists that its credit names, in any spelling, and for their members
+   at every depth.
+8. One spelling never stands for two artists.
 
 ## Other rules
 - Of two names that overlap, the longer wins wherever it starts, and then the earlier. So "Ana Ruiz
@@ -30,10 +32,25 @@
   characters make no difference. So "Guns N'Roses" is "Guns N' Roses".
 - A catalog name is matched even if it's also a joining word. With the band X in the catalog,
   "Ana x Kol" credits X too.
-- An artist who's named twice in one credit counts once.
-- A window of 0 exempts an artist.
-- A name that the catalog repeats is one artist. If its windows differ, the catalog is refused, as
-  is one with no artists.
+- An alias is matched by all the rules for names, and competes by its own length.
+- An artist who's named twice in one credit counts once, however it spells them.
+- A window of 0 exempts an artist, but not a group's members.
+- A name that the catalog repeats is one artist, with the aliases and members of all its rows. If its
+  windows differ, the catalog is refused, as is one with no artists.
+- An entry of `aliases` or `members` with nothing visible in it is empty. An alias that's only an
+  accent, such as `¨`, is skipped too, since no credit could match it. Such a member is refused.
+- A catalog is refused, whatever the log names, with the name and a line:
+  - if one spelling belongs to two artists, at the later of the two rows. Repeating an artist's own
+    name, alias or member is harmless.
+  - if a member isn't in the catalog, at the row that lists it.
+  - if a group is its own member at any depth, at the earliest row of all such groups. Reaching one
+    member by two routes is fine.
+- A play's artists are those that its credit names, left to right, and then the rest in the order of
+  their first catalog rows. Each of the rest is "via" the credit's leftmost artist that has them as a
+  member, at any depth.
+- A breach lists its artists in the earlier play's order. It names the group that either play has one
+  via, the earlier play's first, and the same group only once. A member is left off if both plays
+  have them via the same group, and that group is on the line.
 - Cells can be separated by commas, semicolons, tabs or bars. Headings can be in any case, and other
   columns are ignored. Empty rows are left out, and a play may have an empty credit.
 - A line of only spaces, of any kind, or tabs is an empty row, even above the headings. Later lines
@@ -59,4 +76,7 @@
 - A fragment is listed once, with each line that has it, and up to three suggestions. First come the
   names, or words of names, that are within one typo for every three characters. Then come names
   that it could be short for. If nothing is that close, there are no suggestions.
+- Suggestions search aliases too, but give the artist's name, once. So the three are three artists.
+- A fragment with no letter or digit, of any script, gets no suggestions. That goes by how it's
+  written, so `™` has none.
 - Control characters in names and titles are printed as U+FFFD.
