@@ -1,6 +1,6 @@
 // Checks a play log against a catalog.
 import ./catalog { Artist, Catalog }
-import ./fragments
+import ./fragments { Fragment }
 import ./mentions { Finder, Mention }
 import ./play_log { Entry }
 import ./separation { Breach, Play }
@@ -50,6 +50,11 @@ fn artists_of(found: [Mention], station: Catalog) -> List<Artist> {
   artists
 }
 
+fn closest_names(fragment: Fragment, suggester: Suggester, station: Catalog) -> List<Text> {
+  if not words.has_letter_or_digit(fragment.text) { return [] }
+  suggester.closest(fragment.key).map(artist => station.artists[artist].name)
+}
+
 pub fn run(station: Catalog, entries: [Entry]) -> Audit {
   claim fails == (Finder.new(station.keys) is none)
 
@@ -96,7 +101,7 @@ pub fn run(station: Catalog, entries: [Entry]) -> Audit {
 
       edit listed = unmatched.get_or_insert_by(fragment.key, () => Unmatched {
         text: fragment.text,
-        closest_names: suggester.closest(fragment.key).map(artist => station.artists[artist].name),
+        closest_names: closest_names(fragment, suggester, station),
       })
 
       if listed.lines.last() != entry.line { listed.lines.push(entry.line) }

@@ -148,6 +148,24 @@ test "a credit gives an artist or a listed fragment just if it has anything visi
   }
 }
 
+fn suggested_for(credit: Str) -> List<Text> {
+  listing = "artist\nJay-Z\nGuns N' Roses\nP!nk\n!!!\nTM Network\nBlink-182\nКино\nBand ٣\n"
+  [fragment] = audit_of(listing, "time,credit\n8:00,{credit}\n").unmatched
+    else panic("the credit has one fragment")
+  fragment.closest_names
+}
+
+test "a fragment with no letter or digit gets no suggestions" {
+  expect suggested_for(each("-", "”", "ʼ", "!!", "Jay-Z & !", "¨", "\u{301}", "™")).is_empty()
+}
+
+test "a letter or a digit of any script is enough for suggestions" {
+  expect suggested_for("-Z") == ["Jay-Z"]
+  expect suggested_for("182") == ["Blink-182"]
+  expect suggested_for("Кина") == ["Кино"]
+  expect suggested_for("٣") == ["Band ٣"]
+}
+
 test "a damaged file is checked or refused, and never panics" (
   position: u16,
   new: Char,

@@ -141,6 +141,15 @@ pub fn has_anything_visible(text: Str) -> Bool {
   text.char_list().any(c => kind_of(c) is not :space | :invisible)
 }
 
+// An accent is neither, and nor is an apostrophe, though Unicode counts some of those as letters.
+pub fn has_letter_or_digit(text: Str) -> Bool {
+  text.char_list().any(c => kind_of(c) is :letter and (unicode.is_letter(c) or is_numeral(c)))
+}
+
+fn is_numeral(c: Char) -> Bool {
+  unicode.category(c) is :decimal_number | :letter_number | :other_number
+}
+
 // An apostrophe between letters is part of the word, as in D'Angelo.
 fn continues_word(rest: [Glyph]) -> Bool {
   match rest {
