@@ -17,7 +17,7 @@ pub data Audit { plays: List<Play>, breaches: List<Breach>, unmatched: List<Unma
 pub data CatalogTooLarge {}
 
 spec fn is_mention_of(mention: Mention, artist: Artist, station: Catalog) -> Bool {
-  station.artists.get(mention.artist) == artist
+  station.owners.get(mention.spelling) is some(owner) and station.artists.get(owner) == artist
 }
 
 // Whether `artists` has the artist of each mention, once, and nobody else.
@@ -27,7 +27,7 @@ spec fn are_artists_of(artists: [Artist], found: [Mention], station: Catalog) ->
     and every i in 0..artists.size { not artists[..i].has(artists[i]) }
 }
 
-// Whether some run of whole words and marks is the artist's name.
+// Whether some run of whole words and marks is the artist's name, or an alias of theirs.
 spec fn is_named_in(tokens: [Token], artist: Artist, station: Catalog) -> Bool {
   any mention: Mention {
     is_mention_of(mention, artist, station) and mentions.is_genuine(mention, tokens, station.keys)
@@ -45,7 +45,9 @@ fn artists_of(found: [Mention], station: Catalog) -> List<Artist> {
   claim are_artists_of(result, found, station)
 
   var artists = List<Artist>()
-  for mention in found { artists.push_unique(station.artists[mention.artist]) }
+  for mention in found {
+    artists.push_unique(station.artists[station.owners[mention.spelling]])
+  }
 
   artists
 }
@@ -88,7 +90,7 @@ pub fn run(station: Catalog, entries: [Entry]) -> Audit {
   claim if succeeds { separation.are_breaches_of(result.breaches, result.plays) }
 
   finder = Finder.new(station.keys) else fail CatalogTooLarge {}
-  suggester = Suggester.new(station.keys)
+  suggester = Suggester.new(station.keys, station.owners)
   var plays = List<Play>(), unmatched = Map<Text, Unmatched>()
   for at, entry in entries {
     tokens = words.tokenize(entry.credit)

@@ -1,13 +1,21 @@
-// The station's artists, each with a separation window.
+// The station's artists, each with a separation window and any other spellings.
+import unicode
 import ./sheet { Mistake, Row, Sheet }
 import ./window { Window }
 import ./words
 
 pub data Artist { name: Text, window: Window }
 
-// `keys[i]` is what `artists[i]` is compared by. No key is empty, and no two are the same.
-pub type Catalog { pub readonly artists: List<Artist>, pub readonly keys: List<Text> }
-  where artists.size == keys.size
+// Other modules know an artist by their position in `artists`, which is the order of their first
+// rows. `keys` has what each name and alias is compared by, and `keys[i]` stands for the artist
+// `owners[i]`. No key is empty, and no two are the same.
+pub type Catalog {
+  pub readonly artists: List<Artist>,
+  pub readonly keys: List<Text>,
+  pub readonly owners: List<Size>,
+} where keys.size == owners.size
+
+const headings_without_window: List<Text> = ["artist", "aliases"]
 
 // Whether the row has this key's name, and gives it this window.
 spec fn lists(listing: Sheet, row: Row, key: Text, length: Window, default_window: Window) -> Bool {
@@ -25,8 +33,8 @@ pub fn parse(text: Str, default_window: Window) -> Catalog {
   // Unless the whole catalog is refused, each row's artist is in it, with that row's window.
   claim if succeeds {
     sheet.parse(text) returns read and every row in read.rows {
-      any i in 0..result.keys.size {
-        lists(read, row, result.keys[i], result.artists[i].window, default_window)
+      any artist in result.artists {
+        lists(read, row, words.name_key(artist.name), artist.window, default_window)
       }
     }
   }
@@ -39,9 +47,7 @@ pub fn parse(text: Str, default_window: Window) -> Catalog {
 
   claim if succeeds {
     every i in 0..result.keys.size {
-      result.keys[i] == words.name_key(result.artists[i].name)
-        and result.keys[i] != ""
-        and not result.keys[..i].has(result.keys[i])
+      result.keys[i] != "" and not result.keys[..i].has(result.keys[i])
     }
   }
 
@@ -49,9 +55,10 @@ pub fn parse(text: Str, default_window: Window) -> Catalog {
   name_column = listing.column("artist")
 
   // If any other column could be ignored, a misspelled heading would lose every window unnoticed.
-  window_column: Size? = if listing.columns.size > 1 { listing.column("window") } else { none }
+  needs_window = listing.columns.any(heading => not headings_without_window.has(heading))
+  window_column: Size? = if needs_window { listing.column("window") } else { none }
 
-  var by_key = Map<Text, Artist>()
+  var by_key = Map<Text, Artist>(), row_artists = List<Size>()
   for at, row in listing.rows {
     invariant every done in listing.rows[..at] {
       any key, artist in by_key { lists(listing, done, key, artist.window, default_window) }
@@ -68,7 +75,9 @@ pub fn parse(text: Str, default_window: Window) -> Catalog {
     if key.is_empty() { fail row.mistake("the artist's name is missing") }
 
     artist = Artist { name, window: own_window(row, window_column) else default_window }
-    listed = by_key.get_or_insert(key, artist)
+    position = by_key.position_or_insert(key, artist)
+    row_artists.push(position)
+    listed = by_key.value_at(position)
     if listed.window != artist.window {
       fail row.mistake("\"{listed.name}\" is already listed, with a window of {listed.window}")
     }
@@ -79,7 +88,43 @@ pub fn parse(text: Str, default_window: Window) -> Catalog {
     fail Mistake { line: 1, message: "no artists follow the headings" }
   }
 
-  Catalog { artists: by_key.values(), keys: by_key.keys() }
+  owners = read_spellings(listing, row_artists, by_key)
+  Catalog { artists: by_key.values(), keys: owners.keys(), owners: owners.values() }
+}
+
+// Returns the artist that each name and alias stands for, by its key. `row_artists` has the
+// position in `by_key` of each row's artist.
+fn read_spellings(
+  listing: Sheet,
+  row_artists: [Size],
+  by_key: Map<Text, Artist>,
+) -> Map<Text, Size> {
+  var owners = Map<Text, Size>()
+  for at, row in listing.rows {
+    artist = row_artists[at]
+    name = by_key.value_at(artist).name
+    for spelling in [copy name] + entries(listing, row, "aliases") {
+      key = words.name_key(spelling)
+      if key.is_empty() { continue }  // It's only an accent, which no credit could match.
+
+      owner = owners.get_or_insert(key, artist)
+      if owner != artist {
+        fail row.mistake(
+          "\"{spelling}\" can't stand for both \"{by_key.value_at(owner).name}\" and \"{name}\""
+        )
+      }
+    }
+  }
+
+  owners
+}
+
+// Returns the list that the row has under this heading, if there's such a column.
+fn entries(listing: Sheet, row: Row, heading: Str) -> List<Text> {
+  column = listing.columns.find_where(each => each == heading) else return []
+  row.cells[column].split(';')
+    .map(entry => copy unicode.trim(entry))
+    .filter(entry => words.has_anything_visible(entry))
 }
 
 fn own_window(row: Row, column: Size?) -> Window? {

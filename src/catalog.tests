@@ -52,3 +52,36 @@ test "only the headings say what the separator is, whatever comes before and aft
   expect windows("artist\rA;B\rC;D\rKol\r") == ["A;B=1h30m", "C;D=1h30m", "Kol=1h30m"]
   expect windows("\u{feff}\nartist;window\nKol;45\n") == ["Kol=45m"]
 }
+
+fn spellings(text: Str) -> List<Text> {
+  station = parse(text, Window { length: 90m })
+  List.filled_by(
+    station.keys.size,
+    at => "{station.keys[at]}={station.artists[station.owners[at]].name}",
+  )
+}
+
+test "aliases are cut at semicolons and trimmed, and empty ones are skipped" {
+  expect spellings("Aliases,Artist\n\"; Weeknd, The ;;\u{a0};\u{200b};¨;Abel\",Weeknd\n,Kol\n")
+    == ["weeknd=Weeknd", "weeknd , the=Weeknd", "abel=Weeknd", "kol=Kol"]
+}
+
+test "a repeated artist has the aliases of all its rows, and may repeat its own spellings" {
+  expect spellings("artist,aliases\nAna,ANA; Anita\nKol,\nAná,Annie; anita; Annie\n")
+    == ["ana=Ana", "anita=Ana", "kol=Kol", "annie=Ana"]
+}
+
+test "a spelling that belongs to two artists is refused, at the later row" {
+  (rows, message) = each(
+    ("Ana,Bé\nKol,\nBE,", `"BE" can't stand for both "Ana" and "BE"`),
+    ("Bé,\nKol,\nAna,BE", `"BE" can't stand for both "Bé" and "Ana"`),
+    ("Ana,Bé\nKol,\nZoe,Z; BE", `"BE" can't stand for both "Ana" and "Zoe"`),
+    ("Ana,\nKol,Bé\nAna,BE", `"BE" can't stand for both "Kol" and "Ana"`),
+  )
+  expect spellings("artist,aliases\n{rows}\nMax,\n") fails Mistake { line: 4, message }
+}
+
+test "with aliases, any other column still needs a window column beside it" {
+  expect windows("artist,aliases\nAna,Anita\n") == ["Ana=1h30m"]
+  expect windows("artist,aliases,widnow\nAna,Anita,45\n") fails Mistake { line: 1, .. }
+}

@@ -323,6 +323,95 @@ test "a bad catalog stops the check, and is named by its file and line" with sce
   })
 }
 
+test "an alias counts as its artist, once, under their catalog name" with scenarios {
+  listing = """
+    artist,aliases
+    P!nk,Pink; PINK;
+    The Weeknd,"Weeknd, The; Weeknd"
+    """
+  log = """
+    time,credit
+    08:00,Pink feat. P!nk
+    08:30,"WEEKND, THE"
+    09:29,P!nk & Weeknd
+    09:40,Pinkish
+    """
+  stdout = """
+    08:00  Pink feat. P!nk (line 2)
+      P!nk
+    08:30  WEEKND, THE (line 3)
+      The Weeknd
+    09:29  P!nk & Weeknd (line 4)
+      P!nk
+      The Weeknd
+    09:40  Pinkish (line 5)
+      (no catalog name)
+
+    2 separation breaches in 4 plays
+
+    1h29m apart: P!nk (window 1h30m)
+      08:00  Pink feat. P!nk (line 2)
+      09:29  P!nk & Weeknd (line 4)
+
+    59m apart: The Weeknd (window 1h30m)
+      08:30  WEEKND, THE (line 3)
+      09:29  P!nk & Weeknd (line 4)
+
+    1 fragment matches no catalog name
+
+    "Pinkish" (line 5)
+
+    """
+  expect_report(log, "--credits", CommandResult { exit_code: 1, stdout }, listing)
+}
+
+test "an alias competes by its own length, and is searched for suggestions" with scenarios {
+  listing = """
+    artist,window,aliases
+    Ana Ruiz,90,
+    RBB,90,Ruiz Brothers Band
+    Kanye West,90,Yeezy; Yeezus
+    Jay-Z,90,
+    """
+  log = """
+    time,credit
+    08:00,Ana Ruiz Brothers Band
+    08:10,Ana Ruiz
+    08:20,RBB
+    08:30,Yeezu
+    08:40,-
+    """
+  stdout = """
+    1 separation breach in 5 plays
+
+    20m apart: RBB (window 1h30m)
+      08:00  Ana Ruiz Brothers Band (line 2)
+      08:20  RBB (line 4)
+
+    3 fragments match no catalog name
+
+    "Ana" (line 2)
+      maybe Ana Ruiz
+    "Yeezu" (line 5)
+      maybe Kanye West
+    "-" (line 6)
+
+    """
+  expect_report(log, "", CommandResult { exit_code: 1, stdout }, listing)
+}
+
+test "a spelling that belongs to two artists stops the check" with scenarios {
+  listing = """
+    artist,window,aliases
+    Sasha Fierce,90,Beyoncé
+    Kol,30,
+    BEYONCE,90,
+    """
+  stderr = "credit-splitter: catalog.csv: "
+    + "line 4: \"BEYONCE\" can't stand for both \"Sasha Fierce\" and \"BEYONCE\"\n"
+  expect_report("time,credit\n08:00,Kol\n", "", CommandResult { exit_code: 2, stderr }, listing)
+}
+
 // What a credit can name. `station` has the first four, and gives them `minutes` as their window.
 table Act  | name: Str           | minutes: Int | suggested: [Str] {
   ana      | "Ana Ruiz"          | 90           | []

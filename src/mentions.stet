@@ -2,9 +2,9 @@
 import extra/multi_search
 import ./words { Token }
 
-// A catalog name that covers the tokens `start..end` of a credit. `artist` is its position in the
-// catalog, and `length` is how many characters it has, not counting spaces.
-pub data Mention { start: Size, end: Size, artist: Size, length: Size } where start < end
+// A name or an alias that covers the tokens `start..end` of a credit. `spelling` is its position in
+// the catalog's keys, and `length` is how many characters it has, not counting spaces.
+pub data Mention { start: Size, end: Size, spelling: Size, length: Size } where start < end
 
 pub type Finder { searcher: multi_search.Searcher, pub readonly keys: [Text] }
 
@@ -18,12 +18,12 @@ pub fn Finder.new(keys: [Text]) -> Finder? {
   Finder { searcher, keys }
 }
 
-// Whether the mention's tokens are exactly its artist's name, and its length is that name's.
+// Whether the mention's tokens are exactly its spelling, and its length is that spelling's.
 pub spec fn is_genuine(mention: Mention, tokens: [Token], keys: [Text]) -> Bool {
   mention.end <= tokens.size
-    and mention.artist < keys.size
-    and words.is_key_of(keys[mention.artist], tokens[mention.start..mention.end])
-    and mention.length == utf8_chars(keys[mention.artist]).count(c => c != ' ')
+    and mention.spelling < keys.size
+    and words.is_key_of(keys[mention.spelling], tokens[mention.start..mention.end])
+    and mention.length == utf8_chars(keys[mention.spelling]).count(c => c != ' ')
 }
 
 // Returns the names that count, from left to right.
@@ -51,13 +51,13 @@ fn Finder.occurrences(self, tokens: [Token]) -> List<Mention> {
   for at, token in tokens { spaces.push(spaces[at] + token.key.size + 1) }
 
   var found = List<Mention>()
-  @searcher.each_end(padded(words.key_of(tokens)).bytes, (end, artist) => {
+  @searcher.each_end(padded(words.key_of(tokens)).bytes, (end, spelling) => {
     invariant every mention in found { is_genuine(mention, tokens, @keys) }
 
     // Any other space is inside a token, as those around the apostrophe of D'Angelo are.
-    if position_in(spaces, end - @searcher.needle_size(artist)) is some(first)
+    if position_in(spaces, end - @searcher.needle_size(spelling)) is some(first)
         and position_in(spaces, end - 1) is some(past_last) {
-      found.push(@checked_mention(tokens, start: first, end: past_last, artist))
+      found.push(@checked_mention(tokens, start: first, end: past_last, spelling))
     }
   })
 
@@ -70,12 +70,18 @@ fn position_in(sorted: [Int], wanted: Int) -> Size? {
 }
 
 // Nothing is proved about the searcher's overlapping matches, so each is compared with the name.
-fn Finder.checked_mention(self, tokens: [Token], start: Size, end: Size, artist: Size) -> Mention {
+fn Finder.checked_mention(
+  self,
+  tokens: [Token],
+  start: Size,
+  end: Size,
+  spelling: Size,
+) -> Mention {
   claim is_genuine(result, tokens, @keys)
 
-  key = @keys[artist]
+  key = @keys[spelling]
   if words.key_of(tokens[start..end]) != key { panic("the searcher only finds whole names") }
-  Mention { start, end, artist, length: key.char_list().count(c => c != ' ') }
+  Mention { start, end, spelling, length: key.char_list().count(c => c != ' ') }
 }
 
 spec fn are_apart(a: Mention, b: Mention) -> Bool { a.end <= b.start or b.end <= a.start }

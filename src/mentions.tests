@@ -1,6 +1,6 @@
 fn names_in(credit: Str, names: [Text]) -> List<Text> {
   finder = Finder.new(names.map(name => words.name_key(name))) else panic("the catalog is small")
-  finder.find(words.tokenize(credit)).map(mention => names[mention.artist])
+  finder.find(words.tokenize(credit)).map(mention => names[mention.spelling])
 }
 
 const station: List<Text> = ["Ruiz", "Ana Ruiz", "The Ruiz Brothers", "DJ Kol"]
@@ -127,6 +127,6 @@ test "every name is found, wherever it is, in a catalog of every short phrase" (
 
   finder = Finder.new(names.map(name => words.name_key(name))) else panic("the catalog is small")
   found = finder.occurrences(words.tokenize(spelled(credit)))
-  expect found.map(each => (Int(each.start), Int(each.end), copy names[each.artist])).sorted()
+  expect found.map(each => (Int(each.start), Int(each.end), copy names[each.spelling])).sorted()
     == expected
 }

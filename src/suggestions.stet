@@ -3,7 +3,7 @@ import extra/fuzzy
 
 const max_suggestions = 3
 
-// A name without its spaces, or one word of it. `artist` is the name's position in the catalog.
+// A name or an alias without its spaces, or one word of it. `artist` is a position in the catalog.
 data Spelling { letters: List<Char>, mask: u64, artist: Size, is_whole_name: Bool }
 
 fn Spelling.new(key: Str, artist: Size, is_whole_name: Bool) -> Spelling {
@@ -11,11 +11,15 @@ fn Spelling.new(key: Str, artist: Size, is_whole_name: Bool) -> Spelling {
   Spelling { letters, mask: letter_mask(letters), artist, is_whole_name }
 }
 
-pub type Suggester { keys: List<Text>, spellings: List<Spelling> }
+pub type Suggester { keys: List<Text>, owners: List<Size>, spellings: List<Spelling> }
 
-pub fn Suggester.new(keys: [Text]) -> Suggester {
+// `keys[i]` is a name or an alias of the artist `owners[i]`.
+pub fn Suggester.new(keys: [Text], owners: [Size]) -> Suggester {
+  require keys.size == owners.size
+
   var spellings = List<Spelling>()
-  for artist, key in keys {
+  for at, key in keys {
+    artist = owners[at]
     spellings.push(Spelling(key, artist, is_whole_name: true))
     if not key.has(' ') { continue }
 
@@ -23,7 +27,7 @@ pub fn Suggester.new(keys: [Text]) -> Suggester {
     for word in key.words() { spellings.push(Spelling(word, artist, is_whole_name: false)) }
   }
 
-  Suggester { keys, spellings }
+  Suggester { keys, owners, spellings }
 }
 
 // Returns positions in the catalog, with the closest name first. Fuzzy matching finds names that
@@ -60,7 +64,8 @@ fn Suggester.shortened_as(self, key: Str) -> List<Size> {
   wanted = initials_of(key)
   fuzzy.query(key)
     .best_match_indexes(@keys, @keys.size)
-    .filter(artist => initials_of(@keys[artist]).has_all(wanted))
+    .filter(at => initials_of(@keys[at]).has_all(wanted))
+    .map(at => @owners[at])
 }
 
 fn initials_of(key: Str) -> Set<Char> { Set.of(key.words().map(word => word.char_list()[0])) }

@@ -1,7 +1,8 @@
 const station: List<Text> = ["ana ruiz", "the ruiz brothers", "ruiz", "dj kol", "jay - z", "кино"]
 
 fn suggest(key: Str, keys: [Text] = station) -> List<Text> {
-  Suggester.new(keys).closest(key).map(artist => keys[artist])
+  owners = List.filled_by(keys.size, at => Size(at))
+  Suggester.new(keys, owners).closest(key).map(artist => keys[artist])
 }
 
 test "a letter that's wrong, extra, missing or out of place still finds the name" {
@@ -23,6 +24,11 @@ test "a typo in one word of a name is found, after whole names that are as close
 test "only the three closest are suggested, each once" {
   expect suggest("marian", ["marlon", "mariana ruiz", "marion", "maria", "marian marian"])
     == ["marian marian", "marion", "maria"]
+}
+
+test "an artist takes one of the three places, however many of their spellings are close" {
+  keys: List<Text> = ["maria", "marion", "marian ruiz", "mariam", "marianissima", "marianopolis"]
+  expect Suggester.new(keys, [0, 0, 0, 1, 2, 2]).closest("marian") == [0, 1, 2]
 }
 
 test "one typo is allowed for every three characters" {
