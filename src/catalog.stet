@@ -1,5 +1,6 @@
-// The station's artists, each with a separation window and any other spellings.
+// The station's artists, each with a separation window, and any other spellings and members.
 import unicode
+import ./groups
 import ./sheet { Mistake, Row, Sheet }
 import ./window { Window }
 import ./words
@@ -8,14 +9,16 @@ pub data Artist { name: Text, window: Window }
 
 // Other modules know an artist by their position in `artists`, which is the order of their first
 // rows. `keys` has what each name and alias is compared by, and `keys[i]` stands for the artist
-// `owners[i]`. No key is empty, and no two are the same.
+// `owners[i]`. No key is empty, and no two are the same. `members[i]` has the members that the rows
+// of `artists[i]` list.
 pub type Catalog {
   pub readonly artists: List<Artist>,
   pub readonly keys: List<Text>,
   pub readonly owners: List<Size>,
-} where keys.size == owners.size
+  pub readonly members: List<List<Size>>,
+} where keys.size == owners.size and members.size == artists.size
 
-const headings_without_window: List<Text> = ["artist", "aliases"]
+const headings_without_window: List<Text> = ["artist", "aliases", "members"]
 
 // Whether the row has this key's name, and gives it this window.
 spec fn lists(listing: Sheet, row: Row, key: Text, length: Window, default_window: Window) -> Bool {
@@ -89,7 +92,15 @@ pub fn parse(text: Str, default_window: Window) -> Catalog {
   }
 
   owners = read_spellings(listing, row_artists, by_key)
-  Catalog { artists: by_key.values(), keys: owners.keys(), owners: owners.values() }
+  members = read_members(listing, row_artists, owners, by_key.size)
+  if groups.first_own_member(members) is some(group) {
+    first_row = row_artists.find(group) else panic("every artist has a row")
+    fail listing.rows[first_row].mistake(
+      "\"{by_key.value_at(group).name}\" is its own member, directly or through other groups"
+    )
+  }
+
+  Catalog { artists: by_key.values(), keys: owners.keys(), owners: owners.values(), members }
 }
 
 // Returns the artist that each name and alias stands for, by its key. `row_artists` has the
@@ -117,6 +128,25 @@ fn read_spellings(
   }
 
   owners
+}
+
+// Returns the members that are listed for each artist.
+fn read_members(
+  listing: Sheet,
+  row_artists: [Size],
+  owners: Map<Text, Size>,
+  artist_count: Size,
+) -> List<List<Size>> {
+  var members = List.filled(artist_count, List<Size>())
+  for at, row in listing.rows {
+    for spelling in entries(listing, row, "members") {
+      member = owners.get(words.name_key(spelling))
+        else fail row.mistake("the member \"{spelling}\" isn't in the catalog")
+      members[row_artists[at]].push(member)
+    }
+  }
+
+  members
 }
 
 // Returns the list that the row has under this heading, if there's such a column.

@@ -85,3 +85,34 @@ test "with aliases, any other column still needs a window column beside it" {
   expect windows("artist,aliases\nAna,Anita\n") == ["Ana=1h30m"]
   expect windows("artist,aliases,widnow\nAna,Anita,45\n") fails Mistake { line: 1, .. }
 }
+
+fn members(rows: Str) -> List<List<Size>> {
+  parse("artist,aliases,members\n{rows}\n", Window { length: 90m }).members
+}
+
+test "a member is given by name or alias, on any of the group's rows, and may come later" {
+  expect members("Duo,,; ANITA ;\u{200b};\nAna,Anita,\nKol,,\nDUO,,kol") == [[1, 2], [], []]
+}
+
+test "a member may be repeated, or reached by two routes" {
+  expect members("All,,Duo; Trio; Duo\nDuo,,Ana\nTrio,,Ana\nAna,,") == [[1, 2, 1], [3], [3], []]
+}
+
+test "a member that isn't in the catalog is refused, at the row that lists it" {
+  member = each("Zoe", "Ana Ruiz", "Ana & Duo", "¨")
+  message = "the member \"{member}\" isn't in the catalog"
+  expect members("Duo,,Ana\nAna,,\nDuo,,Ana; {member}") fails Mistake { line: 4, message }
+}
+
+test "a group that's its own member is refused, at the first row of any such group" {
+  rows = each(
+    "Ana,,\nDuo,,Duo",
+    "Ana,,\nDuo,Pair,Ana; Pair",
+    "Ana,,Trio\nDuo,,\nTrio,,Duo\nDUO,,Trio",
+    "Ana,,Trio\nDuo,,Duo\nTrio,,Trio",
+  )
+  expect members(rows) fails Mistake {
+    line: 3,
+    message: "\"Duo\" is its own member, directly or through other groups",
+  }
+}

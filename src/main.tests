@@ -412,6 +412,32 @@ test "a spelling that belongs to two artists stops the check" with scenarios {
   expect_report("time,credit\n08:00,Kol\n", "", CommandResult { exit_code: 2, stderr }, listing)
 }
 
+test "a member that isn't in the catalog stops the check" with scenarios {
+  listing = """
+    artist,window,members
+    Kol,30,
+    Genesis,60,Phil Collins; Rutherford
+    Phil Collins,2h,
+    """
+  stderr =
+    "credit-splitter: catalog.csv: " + "line 3: the member \"Rutherford\" isn't in the catalog\n"
+  expect_report("time,credit\n08:00,Kol\n", "", CommandResult { exit_code: 2, stderr }, listing)
+}
+
+test "a group that's its own member stops the check" with scenarios {
+  listing = """
+    artist,window,aliases,members
+    All Stars,90,,Trio
+    Kol,30,,
+    Duo,90,The Pair,Kol; Quartet
+    Trio,90,,The Pair
+    Quartet,90,,Trio
+    """
+  stderr = "credit-splitter: catalog.csv: "
+    + "line 4: \"Duo\" is its own member, directly or through other groups\n"
+  expect_report("time,credit\n08:00,Kol\n", "", CommandResult { exit_code: 2, stderr }, listing)
+}
+
 // What a credit can name. `station` has the first four, and gives them `minutes` as their window.
 table Act  | name: Str           | minutes: Int | suggested: [Str] {
   ana      | "Ana Ruiz"          | 90           | []
