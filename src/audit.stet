@@ -1,6 +1,7 @@
 // Checks a play log against a catalog.
 import ./catalog { Artist, Catalog }
 import ./fragments { Fragment }
+import ./groups
 import ./mentions { Finder, Mention }
 import ./play_log { Entry }
 import ./separation { Breach, Play }
@@ -11,24 +12,33 @@ import ./words { Token }
 // it.
 pub data Unmatched { text: Text, lines: List<Size> = [], closest_names: List<Text> }
 
-// The plays are in the order that they aired.
-pub data Audit { plays: List<Play>, breaches: List<Breach>, unmatched: List<Unmatched> }
+// The plays are in the order that they aired. They and the breaches give each artist as a position
+// in `roster`, which has the catalog's artists.
+pub data Audit {
+  roster: List<Artist>,
+  plays: List<Play>,
+  breaches: List<Breach>,
+  unmatched: List<Unmatched>,
+}
 
 pub data CatalogTooLarge {}
 
-spec fn is_mention_of(mention: Mention, artist: Artist, station: Catalog) -> Bool {
-  station.owners.get(mention.spelling) is some(owner) and station.artists.get(owner) == artist
+spec fn is_mention_of(mention: Mention, artist: Size, station: Catalog) -> Bool {
+  station.owners.get(mention.spelling) == artist
 }
 
-// Whether `artists` has the artist of each mention, once, and nobody else.
-spec fn are_artists_of(artists: [Artist], found: [Mention], station: Catalog) -> Bool {
-  found.all(mention => artists.any(artist => is_mention_of(mention, artist, station)))
-    and artists.all(artist => found.any(mention => is_mention_of(mention, artist, station)))
-    and every i in 0..artists.size { not artists[..i].has(artists[i]) }
+// Whether the play counts for the artist of each mention as one that's named, and nobody else so.
+spec fn names_just(play: Play, found: [Mention], station: Catalog) -> Bool {
+  (every mention in found {
+    any artist, via in play.artists { via is none and is_mention_of(mention, artist, station) }
+  })
+    and every artist, via in play.artists {
+      via is not none or found.any(mention => is_mention_of(mention, artist, station))
+    }
 }
 
 // Whether some run of whole words and marks is the artist's name, or an alias of theirs.
-spec fn is_named_in(tokens: [Token], artist: Artist, station: Catalog) -> Bool {
+spec fn is_named_in(tokens: [Token], artist: Size, station: Catalog) -> Bool {
   any mention: Mention {
     is_mention_of(mention, artist, station) and mentions.is_genuine(mention, tokens, station.keys)
   }
@@ -41,13 +51,10 @@ spec fn is_accounted_for(play: Play, unmatched: [Unmatched]) -> Bool {
     or any listed in unmatched { listed.lines.has(play.entry.line) }
 }
 
-fn artists_of(found: [Mention], station: Catalog) -> List<Artist> {
-  claim are_artists_of(result, found, station)
-
-  var artists = List<Artist>()
-  for mention in found {
-    artists.push_unique(station.artists[station.owners[mention.spelling]])
-  }
+// Returns the artist of each mention, once, from left to right.
+fn artists_of(found: [Mention], station: Catalog) -> List<Size> {
+  var artists = List<Size>()
+  for mention in found { artists.push_unique(station.owners[mention.spelling]) }
 
   artists
 }
@@ -65,18 +72,18 @@ pub fn run(station: Catalog, entries: [Entry]) -> Audit {
     is_permutation(result.plays.map(play => play.entry), entries)
   }
 
-  // A play has just the artists that were matched in its own credit.
+  // A play names just the artists that were matched in its own credit.
   claim if succeeds and Finder.new(station.keys) is some(names) {
     every play in result.plays {
-      are_artists_of(play.artists, names.find(words.tokenize(play.entry.credit)), station)
+      names_just(play, names.find(words.tokenize(play.entry.credit)), station)
     }
   }
 
-  // Nobody is counted for a play whose credit doesn't name them.
+  // Nobody is counted for a play whose credit doesn't name them, or the group that they're via.
   claim if succeeds {
     every play in result.plays {
-      every artist in play.artists {
-        is_named_in(words.tokenize(play.entry.credit), artist, station)
+      every artist, via in play.artists {
+        is_named_in(words.tokenize(play.entry.credit), via else artist, station)
       }
     }
   }
@@ -87,7 +94,11 @@ pub fn run(station: Catalog, entries: [Entry]) -> Audit {
   }
 
   // The breaches are those of these plays: none is false, missed or repeated.
-  claim if succeeds { separation.are_breaches_of(result.breaches, result.plays) }
+  claim if succeeds {
+    separation.are_breaches_of(result.breaches, result.plays, station.artists)
+  }
+
+  claim if succeeds { result.roster == station.artists }
 
   finder = Finder.new(station.keys) else fail CatalogTooLarge {}
   suggester = Suggester.new(station.keys, station.owners)
@@ -95,7 +106,7 @@ pub fn run(station: Catalog, entries: [Entry]) -> Audit {
   for at, entry in entries {
     tokens = words.tokenize(entry.credit)
     found = finder.find(tokens)
-    plays.push(Play { entry, artists: artists_of(found, station) })
+    plays.push(Play { entry, artists: groups.lineup(artists_of(found, station), station.members) })
 
     for done, fragment in fragments.find(entry.credit, tokens, found) {
       invariant every play in plays[..at] { is_accounted_for(play, unmatched.values()) }
@@ -111,6 +122,6 @@ pub fn run(station: Catalog, entries: [Entry]) -> Audit {
   }
 
   plays.sort_by(play => play.entry.start)
-  breaches = separation.find_breaches(plays)
-  Audit { plays, breaches, unmatched: unmatched.values() }
+  breaches = separation.find_breaches(plays, station.artists)
+  Audit { roster: station.artists, plays, breaches, unmatched: unmatched.values() }
 }

@@ -53,7 +53,9 @@ test "from the files to the breaches, a log in any order agrees with trying ever
   for breach in checked.breaches {
     a = checked.plays[breach.first].entry.line
     b = checked.plays[breach.second].entry.line
-    for artist in breach.artists { reported.push((min(a, b), max(a, b), artist.name)) }
+    for artist in breach.artists {
+      reported.push((min(a, b), max(a, b), checked.roster[artist].name))
+    }
   }
 
   expect reported.sorted() == expected.sorted()

@@ -29,3 +29,19 @@ test "the first group that's its own member is the one that a slow search finds"
   is_own_member = List.filled_by(6, group => has[group][group])
   expect first_own_member(members_from(links)) == is_own_member.find(true)
 }
+
+test "a play's artists, their order and their groups are those that a slow search finds" (
+  links: Links,
+  named: List<Act>,
+) {
+  has = slow_membership(links)
+  var expected = List<(Size, Size?)>()
+  for artist in named { expected.push_unique((artist, none)) }
+  for artist in 0..6 {
+    if not named.has(artist) and named.first_where(group => has[group][artist]) is some(via) {
+      expected.push((artist, via))
+    }
+  }
+
+  expect lineup(named, members_from(links)).into_list() == expected
+}

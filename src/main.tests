@@ -438,6 +438,25 @@ test "a group that's its own member stops the check" with scenarios {
   expect_report("time,credit\n08:00,Kol\n", "", CommandResult { exit_code: 2, stderr }, listing)
 }
 
+test "a play counts for a group's members, and never upward or sideways" with scenarios {
+  listing = "artist,members\nPeter Gabriel,\nGenesis,Phil Collins; Peter Gabriel\nPhil Collins,\n"
+  log = "time,credit\n08:00,Phil Collins\n08:10,Peter Gabriel\n12:00,Genesis\n"
+  stdout = """
+    08:00  Phil Collins (line 2)
+      Phil Collins
+    08:10  Peter Gabriel (line 3)
+      Peter Gabriel
+    12:00  Genesis (line 4)
+      Genesis
+      Peter Gabriel (via Genesis)
+      Phil Collins (via Genesis)
+
+    0 separation breaches in 3 plays
+
+    """
+  expect_report(log, "--credits", CommandResult { stdout }, listing)
+}
+
 // What a credit can name. `station` has the first four, and gives them `minutes` as their window.
 table Act  | name: Str           | minutes: Int | suggested: [Str] {
   ana      | "Ana Ruiz"          | 90           | []

@@ -3,7 +3,6 @@ import io
 import printf
 import ./audit { Audit, Unmatched }
 import ./play_log { Entry }
-import ./separation { Play }
 import ./window
 
 pub fn write(checked: Audit, shows_credits: Bool, add: fn([u8]) fails io.Error) {
@@ -13,7 +12,7 @@ pub fn write(checked: Audit, shows_credits: Bool, add: fn([u8]) fails io.Error) 
 
 fn write_sections(checked: Audit, shows_credits: Bool, print: fn(Str) fails io.Error) {
   if shows_credits {
-    write_credits(checked.plays, print)
+    write_credits(checked, print)
     print("")
   }
 
@@ -24,10 +23,14 @@ fn write_sections(checked: Audit, shows_credits: Bool, print: fn(Str) fails io.E
   }
 }
 
-fn write_credits(plays: [Play], print: fn(Str) fails io.Error) {
-  for play in plays {
+fn write_credits(checked: Audit, print: fn(Str) fails io.Error) {
+  for play in checked.plays {
     print(describe(play.entry))
-    for artist in play.artists { print("  {artist.name}") }
+    for artist, via in play.artists {
+      note = if via is some(group) { " (via {checked.roster[group].name})" } else { "" }
+      print("  {checked.roster[artist].name}{note}")
+    }
+
     if play.artists.is_empty() { print("  (no catalog name)") }
   }
 }
@@ -38,7 +41,9 @@ fn write_breaches(checked: Audit, print: fn(Str) fails io.Error) {
   for breach in checked.breaches {
     first = checked.plays[breach.first].entry
     second = checked.plays[breach.second].entry
-    artists = breach.artists.map(artist => "{artist.name} (window {artist.window})")
+    artists = breach.artists.map(
+      artist => "{checked.roster[artist].name} (window {checked.roster[artist].window})"
+    )
     print("")
     print("{window.format_length(second.start - first.start)} apart: {artists.join(", ")}")
     print("  {describe(first)}")

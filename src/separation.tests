@@ -1,18 +1,28 @@
 import ./window { Window }
 
-const ana = Artist { name: "Ana", window: Window { length: 90m } }
-const kol = Artist { name: "Kol", window: Window { length: 30m } }
-const jingle = Artist { name: "Jingle", window: Window { length: 0s } }
+const roster: List<Artist> = [
+  Artist { name: "Ana", window: Window { length: 90m } },
+  Artist { name: "Kol", window: Window { length: 30m } },
+  Artist { name: "Jingle", window: Window { length: 0s } },
+]
+
+const ana: Size = 0
+const kol: Size = 1
+const jingle: Size = 2
 
 fn entry_at(time: Duration) -> Entry {
   Entry { line: 0, time: "", start: Moment.epoch() + time, credit: "", title: "" }
 }
 
 // Each play is given by its time since midnight, and its artists.
-fn breaches_in(schedule: [(Duration, List<Artist>)]) -> List<Text> {
-  plays = schedule.map(((time, artists)) => Play { entry: entry_at(time), artists })
-  find_breaches(plays.sorted_by(play => play.entry.start)).map(
-    breach => "{breach.first}-{breach.second} {breach.artists.map(artist => artist.name).join("+")}"
+fn breaches_in(schedule: [(Duration, List<Size>)]) -> List<Text> {
+  plays = schedule.map(((time, artists)) => Play {
+    entry: entry_at(time),
+    artists: Map.of(artists, artist => (artist, none)),
+  })
+
+  find_breaches(plays.sorted_by(play => play.entry.start), roster).map(
+    breach => "{breach.first}-{breach.second} {breach.artists.map(artist => roster[artist].name).join("+")}"
   )
 }
 
