@@ -457,6 +457,117 @@ test "a play counts for a group's members, and never upward or sideways" with sc
   expect_report(log, "--credits", CommandResult { stdout }, listing)
 }
 
+test "a breach says which group either play has a member via" with scenarios {
+  listing = """
+    artist,window,aliases,members
+    Genesis,60,,Collins; Peter Gabriel
+    Phil Collins,2h,Collins,
+    Peter Gabriel,30,,
+    """
+  log = """
+    time,credit
+    08:00,Genesis
+    08:30,Peter Gabriel
+    08:45,Phil Collins
+    10:44,Genesis
+    """
+  stdout = """
+    2 separation breaches in 4 plays
+
+    45m apart: Phil Collins (window 2h, via Genesis)
+      08:00  Genesis (line 2)
+      08:45  Phil Collins (line 4)
+
+    1h59m apart: Phil Collins (window 2h, via Genesis)
+      08:45  Phil Collins (line 4)
+      10:44  Genesis (line 5)
+
+    """
+  expect_report(log, "", CommandResult { exit_code: 1, stdout }, listing)
+}
+
+test "members keep their own windows, and are left off a line that has their group" with scenarios {
+  listing = """
+    artist,window,members
+    Paul McCartney,2h,
+    John Lennon,90,
+    The Beatles,60,John Lennon; Paul McCartney
+    Wings,0,Paul McCartney
+    """
+  log = """
+    time,credit
+    08:00,The Beatles
+    08:10,The Beatles
+    12:00,The Beatles
+    13:00,The Beatles
+    14:30,Wings
+    15:00,Wings
+    """
+  stdout = """
+    4 separation breaches in 6 plays
+
+    10m apart: The Beatles (window 1h)
+      08:00  The Beatles (line 2)
+      08:10  The Beatles (line 3)
+
+    1h apart: Paul McCartney (window 2h, via The Beatles), John Lennon (window 1h30m, via The Beatles)
+      12:00  The Beatles (line 4)
+      13:00  The Beatles (line 5)
+
+    1h30m apart: Paul McCartney (window 2h, via The Beatles and Wings)
+      13:00  The Beatles (line 5)
+      14:30  Wings (line 6)
+
+    30m apart: Paul McCartney (window 2h, via Wings)
+      14:30  Wings (line 6)
+      15:00  Wings (line 7)
+
+    """
+  expect_report(log, "", CommandResult { exit_code: 1, stdout }, listing)
+}
+
+test "a member at any depth is via the credit's leftmost group that has them" with scenarios {
+  listing = """
+    Artist;Members
+    Tom;
+    McFly;"Tom; Dougie"
+    Busted;James
+    McBusted;McFly
+    Dougie;
+    James;
+    MCBUSTED;"Busted; tom; McFly"
+    """
+  log = """
+    time,credit
+    08:00,McFly & McBusted feat. Dougie
+    08:20,McBusted
+    """
+  stdout = """
+    08:00  McFly & McBusted feat. Dougie (line 2)
+      McFly
+      McBusted
+      Dougie
+      Tom (via McFly)
+      Busted (via McBusted)
+      James (via McBusted)
+    08:20  McBusted (line 3)
+      McBusted
+      Tom (via McBusted)
+      McFly (via McBusted)
+      Busted (via McBusted)
+      Dougie (via McBusted)
+      James (via McBusted)
+
+    1 separation breach in 2 plays
+
+    20m apart: McFly (window 1h30m, via McBusted), McBusted (window 1h30m), Dougie (window 1h30m, via McBusted), Tom (window 1h30m, via McFly and McBusted)
+      08:00  McFly & McBusted feat. Dougie (line 2)
+      08:20  McBusted (line 3)
+
+    """
+  expect_report(log, "--credits", CommandResult { exit_code: 1, stdout }, listing)
+}
+
 // What a credit can name. `station` has the first four, and gives them `minutes` as their window.
 table Act  | name: Str           | minutes: Int | suggested: [Str] {
   ana      | "Ana Ruiz"          | 90           | []

@@ -2,7 +2,9 @@
 import io
 import printf
 import ./audit { Audit, Unmatched }
+import ./catalog { Artist }
 import ./play_log { Entry }
+import ./separation { Play }
 import ./window
 
 pub fn write(checked: Audit, shows_credits: Bool, add: fn([u8]) fails io.Error) {
@@ -39,16 +41,36 @@ fn write_breaches(checked: Audit, print: fn(Str) fails io.Error) {
   count = checked.breaches.size.with_noun("separation breach", "separation breaches")
   print("{count} in {checked.plays.size.with_noun("play", "plays")}")
   for breach in checked.breaches {
-    first = checked.plays[breach.first].entry
-    second = checked.plays[breach.second].entry
-    artists = breach.artists.map(
-      artist => "{checked.roster[artist].name} (window {checked.roster[artist].window})"
-    )
+    first = checked.plays[breach.first]
+    second = checked.plays[breach.second]
+    gap = window.format_length(second.entry.start - first.entry.start)
+    artists = worth_listing(breach.artists, first, second)
+      .map(artist => describe_shared(artist, first, second, checked.roster))
     print("")
-    print("{window.format_length(second.start - first.start)} apart: {artists.join(", ")}")
-    print("  {describe(first)}")
-    print("  {describe(second)}")
+    print("{gap} apart: {artists.join(", ")}")
+    print("  {describe(first.entry)}")
+    print("  {describe(second.entry)}")
   }
+}
+
+// Leaves out each member whom both plays have via the same group, if that group is listed.
+fn worth_listing(artists: [Size], first: Play, second: Play) -> List<Size> {
+  // A play only has members via a group that it names, so a large group needn't all be searched.
+  named = artists.filter(artist => first.artists[artist] is none)
+  artists.filter(artist => {
+    group = first.artists[artist] else return true
+    second.artists[artist] != group or not named.has(group)
+  })
+}
+
+fn describe_shared(artist: Size, first: Play, second: Play, roster: [Artist]) -> Text {
+  var groups = List<Text>()
+  for via in [first.artists[artist], second.artists[artist]] {
+    if via is some(group) { groups.push_unique(roster[group].name) }
+  }
+
+  note = if groups.is_empty() { "" } else { ", via {groups.join(" and ")}" }
+  "{roster[artist].name} (window {roster[artist].window}{note})"
 }
 
 fn write_unmatched(unmatched: [Unmatched], print: fn(Str) fails io.Error) {
