@@ -568,17 +568,52 @@ test "a member at any depth is via the credit's leftmost group that has them" wi
   expect_report(log, "--credits", CommandResult { exit_code: 1, stdout }, listing)
 }
 
-// What a credit can name. `station` has the first four, and gives them `minutes` as their window.
+const station_with_groups = """
+  artist,window,aliases,members
+  Ana Ruiz,,,
+  All Stars,0,,Los Tres; Ruiz
+  Ruiz,,,
+  The Ruiz Brothers,60,,Kolman; Ruiz
+  DJ Kol,2h,Kolman,
+  Los Tres,30,,The Ruiz Brothers
+  LOS TRES,30,El Trio,Ana Ruiz
+  """
+
+// What a credit can name. The first six are the artists of `station_with_groups`, in its order, and
+// have `minutes` as their window. The next two are aliases.
 table Act  | name: Str           | minutes: Int | suggested: [Str] {
   ana      | "Ana Ruiz"          | 90           | []
+  stars    | "All Stars"         | 0            | []
   ruiz     | "Ruiz"              | 90           | []
   brothers | "The Ruiz Brothers" | 60           | []
   kol      | "DJ Kol"            | 120          | []
+  tres     | "Los Tres"          | 30           | []
+  kolman   | "Kolman"            | 0            | []
+  trio     | "El Trio"           | 0            | []
   typo     | "Ruis"              | 0            | ["Ruiz", "Ana Ruiz", "The Ruiz Brothers"]
+  misheard | "Colman"            | 0            | ["DJ Kol"]
   stranger | "Zoe"               | 0            | []
 }
 
-fn Act.is_listed(self) -> Bool { @minutes > 0 }
+fn Act.is_listed(self) -> Bool { self is not :typo | :misheard | :stranger }
+
+fn Act.artist(self) -> Act {
+  match self {
+    :kolman => :kol
+    :trio => :tres
+    else => self
+  }
+}
+
+// At any depth.
+fn Act.has_member(self, member: Act) -> Bool {
+  match self {
+    :brothers => member is :kol | :ruiz
+    :tres => member is :ana | :brothers | :kol | :ruiz
+    :stars => member is :tres | :ana | :brothers | :kol | :ruiz
+    else => false
+  }
+}
 
 // Plays start on the half hour, so that many gaps are exactly a window.
 const lengths: List<Text> = ["0s", "30m", "1h", "1h30m", "2h"]
@@ -596,6 +631,17 @@ fn describe_row(spins: [Spin], row: Int) -> Text {
 // Each act once, in the order that it's first named.
 fn distinct(acts: [Act]) -> List<Act> { Set.of(acts).keys() }
 
+fn Spin.named(self) -> List<Act> {
+  distinct(@acts.filter(act => act.is_listed()).map(act => act.artist()))
+}
+
+fn Spin.via(self, act: Act) -> Act? {
+  if @named().has(act) { return none }
+  @named().filter(group => group.has_member(act)).first()
+}
+
+fn Spin.artists(self) -> List<Act> { @named() + Act.all.filter(act => @via(act) is not none) }
+
 fn rows_as_aired(spins: [Spin]) -> List<Int> {
   List.filled_by(spins.size, row => Int(row)).sorted_by(row => (Int(spins[row].slot), row))
 }
@@ -603,13 +649,29 @@ fn rows_as_aired(spins: [Spin]) -> List<Int> {
 fn model_credits(spins: [Spin]) -> Text {
   var text = ""
   for row in rows_as_aired(spins) {
-    listed = distinct(spins[row].acts).filter(act => act.is_listed())
+    listed = spins[row].artists()
     text.add("{describe_row(spins, row)}\n")
-    for act in listed { text.add("  {act.name}\n") }
+    for act in listed {
+      text.add("  {act.name}")
+      if spins[row].via(act) is some(group) { text.add(" (via {group.name})") }
+      text.add("\n")
+    }
+
     if listed.is_empty() { text.add("  (no catalog name)\n") }
   }
 
   text + "\n"
+}
+
+// Returns none if the artist is left off the line of a breach that has `shared`.
+fn model_artist(act: Act, earlier: Spin, later: Spin, shared: [Act]) -> Text? {
+  start = "{act.name} (window {lengths[act.minutes / 30]}"
+  match (earlier.via(act), later.via(act)) {
+    (none, none) => "{start})"
+    (some(a), some(b)) if a != b => "{start}, via {a.name} and {b.name})"
+    (some(group), some(_)) if shared.has(group) => none
+    (some(group), _) | (_, some(group)) => "{start}, via {group.name})"
+  }
 }
 
 // Tries every pair of plays, and returns a paragraph for each breach.
@@ -619,10 +681,10 @@ fn model_breaches(spins: [Spin]) -> List<Text> {
   for at, first in rows {
     for second in rows[at + 1..] {
       gap = spins[second].slot - spins[first].slot
-      too_soon = distinct(spins[first].acts)
-        .filter(act => spins[second].acts.has(act) and gap * 30 < act.minutes)
-        .map(act => "{act.name} (window {lengths[act.minutes / 30]})")
-      if too_soon.is_empty() { continue }
+      shared = spins[first].artists()
+        .filter(act => spins[second].artists().has(act) and gap * 30 < act.minutes)
+      if shared.is_empty() { continue }
+      too_soon = shared.filter_map(act => model_artist(act, spins[first], spins[second], shared))
       paragraphs.push(
         "\n{lengths[gap]} apart: {too_soon.join(", ")}\n"
           + "  {describe_row(spins, first)}\n  {describe_row(spins, second)}\n"
@@ -667,5 +729,6 @@ test "the whole report and the exit code agree with a plain model" (
     "time,credit\n" + spins.map(spin => "{spin.time()},{spin.credit()}\n").join(""),
     if shows_credits { "--credits" } else { "" },
     CommandResult { exit_code: if breaches.is_empty() { 0 } else { 1 }, stdout },
+    station_with_groups,
   )
 }
