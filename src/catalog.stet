@@ -114,12 +114,14 @@ fn read_spellings(
   for at, row in listing.rows {
     artist = row_artists[at]
     name = by_key.value_at(artist).name
-    for spelling in [copy name] + entries(listing, row, "aliases") {
-      key = words.name_key(spelling)
+    aliases = entries(listing, row, "aliases")
+    keys = [copy by_key.key_at(artist)] + aliases.map(alias => words.name_key(alias))
+    for i, key in keys {
       if key.is_empty() { continue }  // It's only an accent, which no credit could match.
 
       owner = owners.get_or_insert(key, artist)
       if owner != artist {
+        spelling = if i == 0 { name } else { aliases[i - 1] }
         fail row.mistake(
           "\"{spelling}\" can't stand for both \"{by_key.value_at(owner).name}\" and \"{name}\""
         )
