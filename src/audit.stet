@@ -27,14 +27,17 @@ spec fn is_mention_of(mention: Mention, artist: Size, station: Catalog) -> Bool 
   station.owners.get(mention.spelling) == artist
 }
 
-// Whether the play counts for the artist of each mention as one that's named, and nobody else so.
-spec fn names_just(play: Play, found: [Mention], station: Catalog) -> Bool {
-  (every mention in found {
-    any artist, via in play.artists { via is none and is_mention_of(mention, artist, station) }
-  })
-    and every artist, via in play.artists {
-      via is not none or found.any(mention => is_mention_of(mention, artist, station))
-    }
+// Whether `artists` has the artist of each mention, once, and nobody else.
+spec fn are_artists_of(artists: [Size], found: [Mention], station: Catalog) -> Bool {
+  found.all(mention => artists.any(artist => is_mention_of(mention, artist, station)))
+    and artists.all(artist => found.any(mention => is_mention_of(mention, artist, station)))
+    and every i in 0..artists.size { not artists[..i].has(artists[i]) }
+}
+
+spec fn counts_for_just(play: Play, found: [Mention], station: Catalog) -> Bool {
+  named = artists_of(found, station)
+  are_artists_of(named, found, station)
+    and groups.is_lineup_of(play.artists, named, station.members)
 }
 
 // Whether some run of whole words and marks is the artist's name, or an alias of theirs.
@@ -44,15 +47,26 @@ spec fn is_named_in(tokens: [Token], artist: Size, station: Catalog) -> Bool {
   }
 }
 
+spec fn is_backed_by_credit(play: Play, station: Catalog) -> Bool {
+  every artist, via in play.artists {
+    is_named_in(words.tokenize(play.entry.credit), via else artist, station)
+  }
+}
+
+spec fn has_line(unmatched: [Unmatched], line: Size) -> Bool {
+  any listed in unmatched { listed.lines.has(line) }
+}
+
 // Whether the play has an artist or a listed fragment, or else has nothing to see in its credit.
 spec fn is_accounted_for(play: Play, unmatched: [Unmatched]) -> Bool {
   not words.has_anything_visible(play.entry.credit)
     or not play.artists.is_empty()
-    or any listed in unmatched { listed.lines.has(play.entry.line) }
+    or has_line(unmatched, play.entry.line)
 }
 
-// Returns the artist of each mention, once, from left to right.
 fn artists_of(found: [Mention], station: Catalog) -> List<Size> {
+  claim are_artists_of(result, found, station)
+
   var artists = List<Size>()
   for mention in found { artists.push_unique(station.owners[mention.spelling]) }
 
@@ -64,6 +78,33 @@ fn closest_names(fragment: Fragment, suggester: Suggester, station: Catalog) -> 
   suggester.closest(fragment.key).map(artist => station.artists[artist].name)
 }
 
+fn add_fragments(
+  edit unmatched: Map<Text, Unmatched>,
+  unknown: [Fragment],
+  line: Size,
+  suggester: Suggester,
+  station: Catalog,
+) {
+  claim unknown.is_empty() or has_line(unmatched.values(), line)
+  claim every other: Size {
+    if has_line((old unmatched).values(), other) { has_line(unmatched.values(), other) }
+  }
+
+  for done, fragment in unknown {
+    invariant done == 0 or has_line(unmatched.values(), line)
+    invariant every other: Size {
+      if has_line((old unmatched).values(), other) { has_line(unmatched.values(), other) }
+    }
+
+    edit listed = unmatched.get_or_insert_by(fragment.key, () => Unmatched {
+      text: fragment.text,
+      closest_names: closest_names(fragment, suggester, station),
+    })
+
+    if listed.lines.last() != line { listed.lines.push(line) }
+  }
+}
+
 pub fn run(station: Catalog, entries: [Entry]) -> Audit {
   claim fails == (Finder.new(station.keys) is none)
 
@@ -72,20 +113,16 @@ pub fn run(station: Catalog, entries: [Entry]) -> Audit {
     is_permutation(result.plays.map(play => play.entry), entries)
   }
 
-  // A play names just the artists that were matched in its own credit.
+  // A play has just the artists that were matched in its own credit, and their members.
   claim if succeeds and Finder.new(station.keys) is some(names) {
     every play in result.plays {
-      names_just(play, names.find(words.tokenize(play.entry.credit)), station)
+      counts_for_just(play, names.find(words.tokenize(play.entry.credit)), station)
     }
   }
 
   // Nobody is counted for a play whose credit doesn't name them, or the group that they're via.
   claim if succeeds {
-    every play in result.plays {
-      every artist, via in play.artists {
-        is_named_in(words.tokenize(play.entry.credit), via else artist, station)
-      }
-    }
+    every play in result.plays { is_backed_by_credit(play, station) }
   }
 
   // No credit passes without a word.
@@ -104,21 +141,22 @@ pub fn run(station: Catalog, entries: [Entry]) -> Audit {
   suggester = Suggester.new(station.keys, station.owners)
   var plays = List<Play>(), unmatched = Map<Text, Unmatched>()
   for at, entry in entries {
+    invariant plays.size == at
+    invariant every play in plays { is_backed_by_credit(play, station) }
+    invariant every play in plays { is_accounted_for(play, unmatched.values()) }
+
     tokens = words.tokenize(entry.credit)
     found = finder.find(tokens)
-    plays.push(Play { entry, artists: groups.lineup(artists_of(found, station), station.members) })
+    named = artists_of(found, station)
+    artists = groups.lineup(named, station.members)
+    prove every artist in named { is_named_in(tokens, artist, station) }
+    prove every artist, via in artists { named.has(via else artist) }
+    prove every artist, via in artists { is_named_in(tokens, via else artist, station) }
+    plays.push(Play { entry, artists })
+    prove found.is_empty() or not plays[at].artists.is_empty()
 
-    for done, fragment in fragments.find(entry.credit, tokens, found) {
-      invariant every play in plays[..at] { is_accounted_for(play, unmatched.values()) }
-      invariant done == 0 or is_accounted_for(plays[at], unmatched.values())
-
-      edit listed = unmatched.get_or_insert_by(fragment.key, () => Unmatched {
-        text: fragment.text,
-        closest_names: closest_names(fragment, suggester, station),
-      })
-
-      if listed.lines.last() != entry.line { listed.lines.push(entry.line) }
-    }
+    unknown = fragments.find(entry.credit, tokens, found)
+    add_fragments(edit unmatched, unknown, entry.line, suggester, station)
   }
 
   plays.sort_by(play => play.entry.start)
