@@ -1,4 +1,6 @@
 // The station's artists, each with a separation window, and any other spellings and members.
+part proofs/catalog
+
 import unicode
 import ./groups
 import ./sheet { Mistake, Row, Sheet }
@@ -31,6 +33,64 @@ spec fn lists(listing: Sheet, row: Row, key: Text, length: Window, default_windo
     }
 }
 
+spec fn is_row_of(listing: Sheet, row: Row, artist: Artist) -> Bool {
+  listing.cell(row, "artist") is some(name) and words.name_key(name) == words.name_key(artist.name)
+}
+
+spec fn row_has(listing: Sheet, row: Row, heading: Str, key: Text) -> Bool {
+  any entry in entries(listing, row, heading) { words.name_key(entry) == key }
+}
+
+// Whether one of the artist's rows has an entry with this key under the heading.
+spec fn has_entry(listing: Sheet, artist: Artist, heading: Str, key: Text) -> Bool {
+  any row in listing.rows {
+    is_row_of(listing, row, artist) and row_has(listing, row, heading, key)
+  }
+}
+
+spec fn Catalog.stands_for(self, key: Text, artist: Int) -> Bool {
+  any i in 0..@keys.size { @keys[i] == key and @owners[i] == artist }
+}
+
+// Whether each artist's spellings are just their name and their aliases.
+spec fn Catalog.has_spellings_of(self, listing: Sheet) -> Bool {
+  opaque
+
+  (every at, artist in @artists {
+    @stands_for(words.name_key(artist.name), at) and every key: Text {
+      if key != "" and has_entry(listing, artist, "aliases", key) { @stands_for(key, at) }
+    }
+  })
+    and every i, key in @keys {
+      @artists.get(@owners[i]) is some(artist)
+        and (key == words.name_key(artist.name) or has_entry(listing, artist, "aliases", key))
+    }
+}
+
+spec fn Catalog.is_listed_member(self, member: Size, group: Artist, listing: Sheet) -> Bool {
+  opaque
+
+  any key: Text {
+    has_entry(listing, group, "members", key) and @stands_for(key, member)
+  }
+}
+
+// Whether each artist's members are just those whom the entries of their rows stand for.
+spec fn Catalog.has_members_of(self, listing: Sheet) -> Bool {
+  opaque
+
+  (every at, group in @artists {
+    every key: Text {
+      if has_entry(listing, group, "members", key) {
+        any member in @members[at] { @stands_for(key, member) }
+      }
+    }
+  })
+    and every at, group in @artists {
+      every member in @members[at] { @is_listed_member(member, group, listing) }
+    }
+}
+
 // An artist whose row gives no window gets `default_window`.
 pub fn parse(text: Str, default_window: Window) -> Catalog {
   // Unless the whole catalog is refused, each row's artist is in it, with that row's window.
@@ -49,6 +109,15 @@ pub fn parse(text: Str, default_window: Window) -> Catalog {
   }
 
   claim if succeeds {
+    sheet.parse(text) returns read and result.has_spellings_of(read)
+  }
+
+  claim if succeeds {
+    sheet.parse(text) returns read and result.has_members_of(read)
+  }
+
+  // One spelling never stands for two artists.
+  claim if succeeds {
     every i in 0..result.keys.size {
       result.keys[i] != "" and not result.keys[..i].has(result.keys[i])
     }
@@ -65,6 +134,12 @@ pub fn parse(text: Str, default_window: Window) -> Catalog {
   for at, row in listing.rows {
     invariant every done in listing.rows[..at] {
       any key, artist in by_key { lists(listing, done, key, artist.window, default_window) }
+    }
+
+    invariant row_artists.size == at and every done in 0..at {
+      row_artists[done] < by_key.size
+        and words.name_key(listing.rows[done].cells[name_column])
+          == by_key.key_at(row_artists[done])
     }
 
     invariant every key, artist in by_key {
@@ -91,6 +166,7 @@ pub fn parse(text: Str, default_window: Window) -> Catalog {
     fail Mistake { line: 1, message: "no artists follow the headings" }
   }
 
+  prove are_row_artists(row_artists, listing, by_key.values())
   owners = read_spellings(listing, row_artists, by_key)
   members = read_members(listing, row_artists, owners, by_key.size)
   if groups.first_own_member(members) is some(group) {
@@ -100,7 +176,16 @@ pub fn parse(text: Str, default_window: Window) -> Catalog {
     )
   }
 
-  Catalog { artists: by_key.values(), keys: owners.keys(), owners: owners.values(), members }
+  station = Catalog {
+    artists: by_key.values(),
+    keys: owners.keys(),
+    owners: owners.values(),
+    members,
+  }
+
+  proof spellings_follow_rows(station, listing, row_artists, by_key, owners)
+  proof members_follow_rows(station, listing, row_artists, owners)
+  station
 }
 
 // Returns the artist that each name and alias stands for, by its key. `row_artists` has the
@@ -110,13 +195,38 @@ fn read_spellings(
   row_artists: [Size],
   by_key: Map<Text, Artist>,
 ) -> Map<Text, Size> {
+  claim if succeeds {
+    has_spellings_up_to(result, listing.rows.size, listing, row_artists, by_key)
+  }
+
+  claim if succeeds {
+    every key, owner in result { is_spelling_of(key, owner, listing, row_artists, by_key) }
+  }
+
   var owners = Map<Text, Size>()
   for at, row in listing.rows {
+    invariant has_spellings_up_to(owners, at, listing, row_artists, by_key)
+    invariant every key, owner in owners {
+      is_spelling_of(key, owner, listing, row_artists, by_key)
+    }
+
     artist = row_artists[at]
     name = by_key.value_at(artist).name
     aliases = entries(listing, row, "aliases")
     keys = [copy by_key.key_at(artist)] + aliases.map(alias => words.name_key(alias))
+    prove every key in keys { is_on_row(key, at, listing, row_artists, by_key) }
+    prove every key: Text {
+      if is_on_row(key, at, listing, row_artists, by_key) { keys.has(key) }
+    }
+
     for i, key in keys {
+      invariant has_spellings_up_to(owners, at, listing, row_artists, by_key)
+      invariant every each, owner in owners {
+        is_spelling_of(each, owner, listing, row_artists, by_key)
+      }
+
+      invariant every done in keys[..i] { done == "" or owners.get(done) == artist }
+
       if key.is_empty() { continue }  // It's only an accent, which no credit could match.
 
       owner = owners.get_or_insert(key, artist)
@@ -139,9 +249,28 @@ fn read_members(
   owners: Map<Text, Size>,
   artist_count: Size,
 ) -> List<List<Size>> {
+  claim if succeeds {
+    result.size == artist_count
+      and has_members_up_to(result, listing.rows.size, listing, row_artists, owners)
+      and has_only_listed(result, listing, row_artists, owners)
+  }
+
   var members = List.filled(artist_count, List<Size>())
   for at, row in listing.rows {
-    for spelling in entries(listing, row, "members") {
+    invariant members.size == artist_count
+    invariant has_members_up_to(members, at, listing, row_artists, owners)
+    invariant has_only_listed(members, listing, row_artists, owners)
+
+    spellings = entries(listing, row, "members")
+    for i, spelling in spellings {
+      invariant members.size == artist_count
+      invariant has_members_up_to(members, at, listing, row_artists, owners)
+      invariant has_only_listed(members, listing, row_artists, owners)
+      invariant every done in spellings[..i] {
+        is_member(words.name_key(done), at, members, row_artists, owners)
+      }
+
+      prove row_has(listing, row, "members", words.name_key(spelling))
       member = owners.get(words.name_key(spelling))
         else fail row.mistake("the member \"{spelling}\" isn't in the catalog")
       members[row_artists[at]].push(member)
