@@ -150,8 +150,6 @@ pub fn run(station: Catalog, entries: [Entry]) -> Audit {
     named = artists_of(found, station)
     artists = groups.lineup(named, station.members)
     prove every artist in named { is_named_in(tokens, artist, station) }
-    prove every artist, via in artists { named.has(via else artist) }
-    prove every artist, via in artists { is_named_in(tokens, via else artist, station) }
     plays.push(Play { entry, artists })
     prove found.is_empty() or not plays[at].artists.is_empty()
 

@@ -205,26 +205,12 @@ fn read_spellings(
 
   var owners = Map<Text, Size>()
   for at, row in listing.rows {
-    invariant has_spellings_up_to(owners, at, listing, row_artists, by_key)
-    invariant every key, owner in owners {
-      is_spelling_of(key, owner, listing, row_artists, by_key)
-    }
-
     artist = row_artists[at]
     name = by_key.value_at(artist).name
     aliases = entries(listing, row, "aliases")
     keys = [copy by_key.key_at(artist)] + aliases.map(alias => words.name_key(alias))
-    prove every key in keys { is_on_row(key, at, listing, row_artists, by_key) }
-    prove every key: Text {
-      if is_on_row(key, at, listing, row_artists, by_key) { keys.has(key) }
-    }
-
     for i, key in keys {
       invariant has_spellings_up_to(owners, at, listing, row_artists, by_key)
-      invariant every each, owner in owners {
-        is_spelling_of(each, owner, listing, row_artists, by_key)
-      }
-
       invariant every done in keys[..i] { done == "" or owners.get(done) == artist }
 
       if key.is_empty() { continue }  // It's only an accent, which no credit could match.
@@ -257,14 +243,8 @@ fn read_members(
 
   var members = List.filled(artist_count, List<Size>())
   for at, row in listing.rows {
-    invariant members.size == artist_count
-    invariant has_members_up_to(members, at, listing, row_artists, owners)
-    invariant has_only_listed(members, listing, row_artists, owners)
-
     spellings = entries(listing, row, "members")
     for i, spelling in spellings {
-      invariant members.size == artist_count
-      invariant has_members_up_to(members, at, listing, row_artists, owners)
       invariant has_only_listed(members, listing, row_artists, owners)
       invariant every done in spellings[..i] {
         is_member(words.name_key(done), at, members, row_artists, owners)

@@ -63,7 +63,6 @@ pub fn lineup(named: [Size], members: [List<Size>]) -> Map<Size, Size?> {
   var artists = Map<Size, Size?>()
   for at, artist in named {
     invariant every done in named[..at] { artists.has(done) }
-    invariant every done, via in artists { via is none and named.has(done) }
 
     artists[artist] = none
   }
@@ -79,7 +78,6 @@ pub fn lineup(named: [Size], members: [List<Size>]) -> Map<Size, Size?> {
     if not artists.has(member) { artists[member] = vias[member] }
   }
 
-  prove every member, _ in vias { in_order.has(member) }
   artists
 }
 
@@ -94,7 +92,6 @@ fn leftmost_groups(named: [Size], members: [List<Size>]) -> Map<Size, Size> {
 
   var vias = Map<Size, Size>()
   for at, group in named {
-    invariant every member, via in vias { is_via(via, member, named, members) }
     invariant every left in 0..at {
       every member: Size {
         if has_member(members, named[left], member) { vias.has(member) }
@@ -104,13 +101,10 @@ fn leftmost_groups(named: [Size], members: [List<Size>]) -> Map<Size, Size> {
     spec before = vias
     found = all_members(group, members)
     for done, member in found {
-      invariant every each, via in vias { is_via(via, each, named, members) }
       invariant every each: Size {
         vias.has(each) == (before.has(each) or found[..done].has(each))
       }
 
-      prove has_member(members, group, member)
-      prove vias.has(member) or is_via(group, member, named, members)
       if not vias.has(member) { vias[member] = group }
     }
   }

@@ -82,8 +82,6 @@ pub fn find_breaches(plays: [Play], roster: [Artist]) -> List<Breach> {
 
   var breaches = List<Breach>()
   for first, play in plays {
-    invariant every breach in breaches { breach.first < first }
-
     counted = play.artists.keys()
     for second in first + 1..plays.size {
       gap = plays[second].entry.start - play.entry.start

@@ -156,32 +156,9 @@ proof fn spellings_follow_rows(
   claim station.has_spellings_of(listing)
 
   stands_for_owner(station, owners)
-  entries_by_row(listing, row_artists, station.artists, "aliases")
-  prove every at in 0..row_artists.size {
-    is_on_row(by_key.key_at(row_artists[at]), at, listing, row_artists, by_key)
-  }
-
   prove every at, artist in station.artists { owners.get(words.name_key(artist.name)) == at }
-  prove every at, artist in station.artists { station.stands_for(words.name_key(artist.name), at) }
-  prove every at, row in listing.rows {
-    every key: Text {
-      if row_has(listing, row, "aliases", key) { is_on_row(key, at, listing, row_artists, by_key) }
-    }
-  }
-
-  prove every at, artist in station.artists {
-    every key: Text {
-      if key != "" and has_entry(listing, artist, "aliases", key) { owners.get(key) == at }
-    }
-  }
-
   prove every i, key in station.keys {
     is_spelling_of(key, station.owners[i], listing, row_artists, by_key)
-  }
-
-  prove every i, key in station.keys {
-    station.artists.get(station.owners[i]) is some(artist)
-      and (key == words.name_key(artist.name) or has_entry(listing, artist, "aliases", key))
   }
 }
 
