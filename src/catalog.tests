@@ -116,3 +116,48 @@ test "a group that's its own member is refused, at the first row of any such gro
     message: "\"Duo\" is its own member, directly or through other groups",
   }
 }
+
+// Artists are named from the first four, and aliases from the last three, so that some clash.
+const few_names: List<Text> = ["Ana", "Kol", "Duo", "Trio", "Pair", "Zoe"]
+type Name = Int where 0 <= it <= 3
+type Alias = Int where 3 <= it <= 5
+type Member = Int where 0 <= it <= 4
+data Listing { name: Name, alias: Alias?, member: Member? }
+type Listings = List<Listing> where 1 <= it.size <= 7
+
+fn Listing.spells(self, spelling: Int?) -> Bool {
+  spelling is some(wanted) and (@name == wanted or @alias == wanted)
+}
+
+fn is_member_within(rows: [Listing], group: Name, wanted: Name, depth: Int) -> Bool {
+  depth > 0
+    and rows.any(
+      row => row.name == group and rows.any(other => {
+        other.spells(row.member)
+          and (other.name == wanted or is_member_within(rows, other.name, wanted, depth - 1))
+      })
+    )
+}
+
+// Returns the position of the row that the catalog is refused at.
+fn model_refusal(rows: [Listing]) -> Size? {
+  for at, row in rows {
+    others = rows[..at].filter(other => other.name != row.name)
+    if others.any(other => other.spells(row.name) or other.spells(row.alias)) { return at }
+  }
+
+  rows.find_where(row => row.member is not none and not rows.any(other => other.spells(row.member)))
+    else rows.find_where(row => is_member_within(rows, row.name, row.name, depth: 4))
+}
+
+fn cell_of(spelling: Int?) -> Text { few_names[spelling else return ""].upper_ascii() }
+
+test "a catalog is refused just when a slow model says, and at the same line" (rows: Listings) {
+  text =
+    rows.map(row => "{few_names[row.name]},{cell_of(row.alias)},{cell_of(row.member)}").join("\n")
+  if model_refusal(rows) is some(at) {
+    expect members(text) fails Mistake { line: at + 2, .. }
+  } else {
+    expect members(text).size == Set.of(rows.map(row => row.name)).size
+  }
+}
