@@ -13,7 +13,8 @@ import ./window { Window }
 // Finds the catalog's artists in each credit of a play log, and reports the plays that are too
 // close together. Exits with 1 if there are any.
 data Options {
-  catalog: cli.File,  // a CSV file with the columns artist and window
+  // a CSV file with the columns artist, window and, optionally, aliases and members
+  catalog: cli.File,
   log: cli.File,  // a CSV file with the columns time, credit and, optionally, title
   window: Window = Window { length: 90m },  // the window of artists that have none in the catalog
   // earlier times with no date are after midnight

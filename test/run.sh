@@ -46,3 +46,4 @@ expect_text err 'UTF-8'
 
 expect_exit 0 "$PROGRAM" --help
 expect_text out usage
+expect_text out 'aliases and members'

@@ -1,7 +1,7 @@
 // The catalog is read a row at a time, but its claims are about artists. This connects the two.
 part of catalog
 
-// Whether `row_artists` has the position in `artists` of each row's artist, and only theirs.
+// Whether `row_artists` has the position in `artists` of each row's artist.
 spec fn are_row_artists(row_artists: [Size], listing: Sheet, artists: [Artist]) -> Bool {
   row_artists.size == listing.rows.size and every at, row in listing.rows {
     row_artists[at] < artists.size
