@@ -1,22 +1,28 @@
 # Notes
 
 ## Open questions
-None.
+- Should `--ignore` spare a row whose text is only part of a catalog name? `--ignore News` ignores
+  "Huey Lewis and the News" even if the catalog has that band, so a breach of theirs goes unreported.
+  That follows the ticket, which ignores a row "if its credit holds any of the texts".
 
 ## Rules that must always hold
 1. The names that are matched in one credit never overlap, so a name that lies inside a longer
    matched name isn't counted again.
 2. Each matched name starts and ends on a word boundary.
-3. No collaborator stays hidden: a catalog name in a credit is only passed over for an overlapping
-   name that's at least as long.
+3. No collaborator stays hidden: a catalog name in a play's credit is only passed over for an
+   overlapping name that's at least as long.
 4. A breach is reported exactly when two plays count for the same artist and start closer together
    than that artist's window, counting their dates. Each such pair is reported once.
-5. A part of a credit that matches no catalog name is listed, unless it only joins names. Every
-   credit with anything visible in it gives an artist or a listed fragment.
-6. No play is ever skipped, since that could hide a breach. A row that can't be read stops the check.
+5. A part of a play's credit that matches no catalog name is listed, unless it only joins names. Every
+   play with anything visible in its credit gives an artist or a listed fragment.
+6. Every row of the log is counted once, either as a play or as ignored. No play is ever skipped,
+   since that could hide a breach. A row that can't be read stops the check, even if it would have
+   been ignored.
 7. A play counts for just the artists that its credit names, in any spelling, and for their members
    at every depth.
 8. One spelling never stands for two artists.
+9. A row whose credit holds none of the `--ignore` texts is never ignored. So without that option,
+   every row is a play.
 
 ## Other rules
 - Of two names that overlap, the longer wins wherever it starts, and then the earlier. So "Ana Ruiz
@@ -51,6 +57,9 @@ None.
 - A breach lists its artists in the earlier play's order. It names the group that either play has one
   via, the earlier play's first, and the same group only once. A member is left off if both plays
   have them via the same group, and that group is on the line.
+- An `--ignore` text has the words and punctuation that a name would. So `News` fits "News-Talk" and
+  not "News's", and `Station ID` doesn't fit "Station-ID". It doesn't compete with catalog names.
+- An `--ignore` text needs a letter or digit, of any script, as it's written. So `™` is refused.
 - Cells can be separated by commas, semicolons, tabs or bars. Headings can be in any case, and other
   columns are ignored. Empty rows are left out, and a play may have an empty credit.
 - A line of only spaces, of any kind, or tabs is an empty row, even above the headings. Later lines
