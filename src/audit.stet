@@ -13,15 +13,17 @@ import ./words { Token }
 pub data Unmatched { text: Text, lines: List<Size> = [], closest_names: List<Text> }
 
 // The plays are in the order that they aired. They and the breaches give each artist as a position
-// in `roster`, which has the catalog's artists.
+// in `roster`, which has the catalog's artists. `ignored` has the log's other entries.
 pub data Audit {
   roster: List<Artist>,
   plays: List<Play>,
+  ignored: List<Entry>,
   breaches: List<Breach>,
   unmatched: List<Unmatched>,
 }
 
-pub data CatalogTooLarge {}
+// What there was too much of to search for.
+pub type TooMany = names | texts
 
 spec fn is_mention_of(mention: Mention, artist: Size, station: Catalog) -> Bool {
   station.owners.get(mention.spelling) == artist
@@ -105,12 +107,15 @@ fn add_fragments(
   }
 }
 
-pub fn run(station: Catalog, entries: [Entry]) -> Audit {
-  claim fails == (Finder.new(station.keys) is none)
+fn keys_of(texts: [Text]) -> List<Text> { texts.map(text => words.name_key(text)) }
 
-  // Each entry becomes one play.
+// An entry is ignored if its credit holds any of `ignored_texts`.
+pub fn run(station: Catalog, entries: [Entry], ignored_texts: [Text]) -> Audit {
+  claim fails == (Finder.new(station.keys) is none or Finder.new(keys_of(ignored_texts)) is none)
+
+  // Each entry is counted once, either as a play or as ignored.
   claim if succeeds {
-    is_permutation(result.plays.map(play => play.entry), entries)
+    is_permutation(result.plays.map(play => play.entry) + result.ignored, entries)
   }
 
   // A play has just the artists that were matched in its own credit, and their members.
@@ -137,21 +142,28 @@ pub fn run(station: Catalog, entries: [Entry]) -> Audit {
 
   claim if succeeds { result.roster == station.artists }
 
-  finder = Finder.new(station.keys) else fail CatalogTooLarge {}
+  finder = Finder.new(station.keys) else fail TooMany.names
+  ignored_keys = keys_of(ignored_texts)
+  text_finder = Finder.new(ignored_keys) else fail TooMany.texts
   suggester = Suggester.new(station.keys, station.owners)
-  var plays = List<Play>(), unmatched = Map<Text, Unmatched>()
+  var plays = List<Play>(), ignored = List<Entry>(), unmatched = Map<Text, Unmatched>()
   for at, entry in entries {
-    invariant plays.size == at
+    invariant plays.size + ignored.size == at
     invariant every play in plays { is_backed_by_credit(play, station) }
     invariant every play in plays { is_accounted_for(play, unmatched.values()) }
 
     tokens = words.tokenize(entry.credit)
+    if not ignored_texts.is_empty() and not text_finder.find(tokens).is_empty() {
+      ignored.push(entry)
+      continue
+    }
+
     found = finder.find(tokens)
     named = artists_of(found, station)
     artists = groups.lineup(named, station.members)
     prove every artist in named { is_named_in(tokens, artist, station) }
     plays.push(Play { entry, artists })
-    prove found.is_empty() or not plays[at].artists.is_empty()
+    prove found.is_empty() or not plays[plays.size - 1].artists.is_empty()
 
     unknown = fragments.find(entry.credit, tokens, found)
     add_fragments(edit unmatched, unknown, entry.line, suggester, station)
@@ -159,5 +171,5 @@ pub fn run(station: Catalog, entries: [Entry]) -> Audit {
 
   plays.sort_by(play => play.entry.start)
   breaches = separation.find_breaches(plays, station.artists)
-  Audit { roster: station.artists, plays, breaches, unmatched: unmatched.values() }
+  Audit { roster: station.artists, plays, ignored, breaches, unmatched: unmatched.values() }
 }

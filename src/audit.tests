@@ -3,9 +3,14 @@ import ./play_log
 import ./sheet { Mistake }
 import ./window { Window }
 
-fn audit_of(catalog_text: Str, log_text: Str, day_starts: Duration = 0s) -> Audit {
+fn audit_of(
+  catalog_text: Str,
+  log_text: Str,
+  day_starts: Duration = 0s,
+  ignore: [Text] = [],
+) -> Audit {
   station = catalog.parse(catalog_text, Window { length: 90m })
-  run(station, play_log.parse(log_text, TimeOfDay.from_ms_since_midnight(day_starts.ms())))
+  run(station, play_log.parse(log_text, TimeOfDay.from_ms_since_midnight(day_starts.ms())), ignore)
 }
 
 const catalog_csv = "artist,window\nRuiz,30\nAna Ruiz,\nThe Ruiz Brothers,2h\nDJ Kol,0\n"
@@ -166,6 +171,26 @@ test "a letter or a digit of any script is enough for suggestions" {
   expect suggested_for("182") == ["Blink-182"]
   expect suggested_for("Кина") == ["Кино"]
   expect suggested_for("٣") == ["Band ٣"]
+}
+
+fn is_ignored(credit: Str, texts: [Text], listing: Str = catalog_csv) -> Bool {
+  audit_of(listing, "time,credit\n8:00,{credit}\n", ignore: texts).plays.is_empty()
+}
+
+test "a text has the words and punctuation that a name would" {
+  expect is_ignored(each("News-Talk", "(news)", "'News'", "ＮＥＷＳ"), ["News"])
+  expect not is_ignored(each("News's", "D'News", "News7", ""), ["News"])
+  expect not is_ignored(each("Station-ID", "StationID", "Station 5 ID"), ["Station ID"])
+  expect is_ignored("Rock’n’Talk  Hour", ["Rock 'n' Talk hour"])
+}
+
+test "a text may be given twice, or lie inside another" {
+  expect is_ignored(each("News", "News at 7"), ["News at 7", "NEWS", "News"])
+}
+
+test "a row that holds a text is ignored even if it names an artist" {
+  listing = "artist\nAna Ruiz\nHuey Lewis and the News\n"
+  expect is_ignored(each("News with Ana Ruiz", "Huey Lewis and the News"), ["News"], listing)
 }
 
 test "a damaged file is checked or refused, and never panics" (

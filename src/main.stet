@@ -19,14 +19,16 @@ data Options {
   window: Window = Window { length: 90m },  // the window of artists that have none in the catalog
   // earlier times with no date are after midnight
   day_starts: TimeOfDay = TimeOfDay { hour: 0, minute: 0, second: 0, ms: 0 },
-  credits: Bool,  // first list every play, with the artists found in its credit
+  credits: Bool,       // first list every play, with the artists found in its credit
+  ignore: List<Text>,  // leave out the rows whose credit has these words; may be repeated
 }
 
 Options is cli.Cli {
   catalog as "CATALOG",
   log as "LOG",
   window as "--window MINUTES",
-  day_starts as "--day-starts HH:MM"
+  day_starts as "--day-starts HH:MM",
+  ignore as "--ignore TEXT"
 }
 
 // Each case holds the message for the user.
@@ -42,7 +44,7 @@ fn load<T: Owned>(file: cli.File, parse: fn(Str) -> T fails sheet.Mistake) -> T 
 // Returns whether the log has any breach.
 fn run(options: Options) -> Bool {
   // The audit is of all that was read, and the report is of that audit.
-  claim before audit.run(checked_against, checked_entries) {
+  claim before audit.run(checked_against, checked_entries, _) {
     (last catalog.parse returned parsed and identical(parsed, checked_against))
       and last play_log.parse returned logged
       and logged == checked_entries
@@ -64,8 +66,11 @@ fn run(options: Options) -> Bool {
     )
   }
 
-  checked = audit.run(station, entries) catch _ {
-    fail Failure.bad_input("{options.catalog.text()}: there are too many names to search for")
+  checked = audit.run(station, entries, options.ignore) catch too_many {
+    fail Failure.bad_input(match too_many {
+      :names => "{options.catalog.text()}: there are too many names to search for"
+      :texts => "--ignore: there are too many texts to search for"
+    })
   }
 
   io.with_stdout(add => report.write(checked, options.credits, add)) catch e {

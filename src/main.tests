@@ -568,6 +568,103 @@ test "a member at any depth is via the credit's leftmost group that has them" wi
   expect_report(log, "--credits", CommandResult { exit_code: 1, stdout }, listing)
 }
 
+const with_newsboys = "artist,window\nAna Ruiz,90\nDJ Kol,2h\nNewsboys,60\n"
+
+test "--ignore leaves out a row once, however many texts it fits, and the rest keep their lines"
+    with scenarios {
+  log = """
+    time,credit
+    07:00,Station ID
+    07:01,News at 7
+    07:05,Ana Ruiz feat. DJ Kol
+    07:30,Station ID / News headlines
+    07:35,Mabel Thorpe
+    08:20,DJ Kol
+    """
+  stdout = """
+    1 separation breach in 3 plays (3 rows ignored)
+
+    1h15m apart: DJ Kol (window 2h)
+      07:05  Ana Ruiz feat. DJ Kol (line 4)
+      08:20  DJ Kol (line 7)
+
+    1 fragment matches no catalog name
+
+    "Mabel Thorpe" (line 6)
+
+    """
+  options = `--ignore News --ignore "Station ID"`
+  expect_report(log, options, CommandResult { exit_code: 1, stdout }, with_newsboys)
+}
+
+test "--credits doesn't show an ignored row, and a title isn't searched" with scenarios {
+  log = "time,credit,title\n07:00,NEWS at 7,\n07:05,Newsboys,Shine\n07:10,Ana Ruiz,Good News\n"
+  stdout = """
+    07:05  Newsboys, "Shine" (line 3)
+      Newsboys
+    07:10  Ana Ruiz, "Good News" (line 4)
+      Ana Ruiz
+
+    0 separation breaches in 2 plays (1 row ignored)
+
+    """
+  expect_report(log, "--ignore news --credits", CommandResult { stdout }, with_newsboys)
+}
+
+test "a text only fits whole words in order, and no count is given if none fits" with scenarios {
+  log = "time,credit\n07:00,ID Station\n07:05,Station Idol\n07:10,Ana Ruiz\n"
+  stdout = """
+    0 separation breaches in 3 plays
+
+    2 fragments match no catalog name
+
+    "ID Station" (line 2)
+    "Station Idol" (line 3)
+
+    """
+  expect_report(log, `--ignore "Station ID"`, CommandResult { stdout }, with_newsboys)
+}
+
+test "a text fits whatever the case and accents, and every row may be ignored" with scenarios {
+  log = "time,credit\n07:00,La MÉTÉO\n07:05,Promo: Summer Jam\n"
+  stdout = "0 separation breaches in 0 plays (2 rows ignored)\n"
+  expect_report(log, "--ignore Meteo --ignore Promo", CommandResult { stdout }, with_newsboys)
+}
+
+test "an ignored row's date still counts for whether the dates differ" with scenarios {
+  log = """
+    date,time,credit
+    2027-01-07,23:00,Ana Ruiz
+    2027-01-07,23:40,Ana Ruiz
+    2027-01-08,00:00,News at midnight
+    """
+  stdout = """
+    1 separation breach in 2 plays (1 row ignored)
+
+    40m apart: Ana Ruiz (window 1h30m)
+      2027-01-07 23:00  Ana Ruiz (line 2)
+      2027-01-07 23:40  Ana Ruiz (line 3)
+
+    """
+  expect_report(log, "--ignore News", CommandResult { exit_code: 1, stdout }, with_newsboys)
+}
+
+test "an ignored row's time still counts for the warning about midnight" with scenarios {
+  log = "time,credit\n23:50,Ana Ruiz\n00:00,News at midnight\n00:05,DJ Kol\n"
+  stdout = "0 separation breaches in 2 plays (1 row ignored)\n"
+  stderr = "credit-splitter: log.csv: line 3: warning: "
+    + "00:00 is read as over 12 hours from the row above. "
+    + "If the log runs past midnight, set or check --day-starts\n"
+  expect_report(log, "--ignore News", CommandResult { stdout, stderr }, with_newsboys)
+}
+
+test "an ignored row with a bad time still stops the check" with scenarios {
+  log = "time,credit\n07:00,Ana Ruiz\nsoon,News at 7\n"
+  stderr = "credit-splitter: log.csv: line 3: "
+    + "the time \"soon\" must be like 14:05, 14:05:30 or 2027-01-07 14:05\n"
+  expect_report(log, "--ignore News", CommandResult { exit_code: 2, stderr }, with_newsboys)
+}
+
 const station_with_groups = """
   artist,window,aliases,members
   Ana Ruiz,,,

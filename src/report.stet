@@ -39,7 +39,9 @@ fn write_credits(checked: Audit, print: fn(Str) fails io.Error) {
 
 fn write_breaches(checked: Audit, print: fn(Str) fails io.Error) {
   count = checked.breaches.size.with_noun("separation breach", "separation breaches")
-  print("{count} in {checked.plays.size.with_noun("play", "plays")}")
+  ignored = checked.ignored.size
+  note = if ignored == 0 { "" } else { " ({ignored.with_noun("row", "rows")} ignored)" }
+  print("{count} in {checked.plays.size.with_noun("play", "plays")}{note}")
   for breach in checked.breaches {
     first = checked.plays[breach.first]
     second = checked.plays[breach.second]
