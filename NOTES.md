@@ -60,6 +60,8 @@
 - An `--ignore` text has the words and punctuation that a name would. So `News` fits "News-Talk" and
   not "News's", and `Station ID` doesn't fit "Station-ID". It doesn't compete with catalog names.
 - An `--ignore` text needs a letter or digit, of any script, as it's written. So `™` is refused.
+  One whose only letters are dropped like accents, as the Arabic tatweel is, is compared without them,
+  and fits no row if nothing is left.
 - Cells can be separated by commas, semicolons, tabs or bars. Headings can be in any case, and other
   columns are ignored. Empty rows are left out, and a play may have an empty credit.
 - A line of only spaces, of any kind, or tabs is an empty row, even above the headings. Later lines

@@ -188,6 +188,11 @@ test "a text may be given twice, or lie inside another" {
   expect is_ignored(each("News", "News at 7"), ["News at 7", "NEWS", "News"])
 }
 
+// Unicode counts the Arabic tatweel as a letter, but it's dropped like an accent.
+test "a text that leaves nothing to compare fits no row" {
+  expect not is_ignored(each("", "Ana Ruiz", "\u{640}"), ["\u{640}"])
+}
+
 test "a row that holds a text is ignored even if it names an artist" {
   listing = "artist\nAna Ruiz\nHuey Lewis and the News\n"
   expect is_ignored(each("News with Ana Ruiz", "Huey Lewis and the News"), ["News"], listing)

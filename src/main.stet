@@ -9,6 +9,9 @@ import ./play_log
 import ./report
 import ./sheet
 import ./window { Window }
+import ./words
+
+type IgnoredText = Text where words.has_letter_or_digit(it), "must have a letter or a digit"
 
 // Finds the catalog's artists in each credit of a play log, and reports the plays that are too
 // close together. Exits with 1 if there are any.
@@ -19,8 +22,8 @@ data Options {
   window: Window = Window { length: 90m },  // the window of artists that have none in the catalog
   // earlier times with no date are after midnight
   day_starts: TimeOfDay = TimeOfDay { hour: 0, minute: 0, second: 0, ms: 0 },
-  credits: Bool,       // first list every play, with the artists found in its credit
-  ignore: List<Text>,  // leave out the rows whose credit has these words; may be repeated
+  credits: Bool,              // first list every play, with the artists found in its credit
+  ignore: List<IgnoredText>,  // leave out the rows whose credit holds these words
 }
 
 Options is cli.Cli {

@@ -665,6 +665,21 @@ test "an ignored row with a bad time still stops the check" with scenarios {
   expect_report(log, "--ignore News", CommandResult { exit_code: 2, stderr }, with_newsboys)
 }
 
+test "a text with no letter or digit is refused" with scenarios {
+  text = each("***", "", " ", "-", "™", "ʼ", "\u{301}", "\u{200b}")
+  log = "time,credit\n07:00,Ana Ruiz\n07:05,***\n"
+  stderr = "credit-splitter: --ignore: must have a letter or a digit (see --help)\n"
+  options = "--ignore News --ignore '{text}'"
+  expect_report(log, options, CommandResult { exit_code: 2, stderr }, with_newsboys)
+}
+
+test "one letter or digit, of any script, is enough for a text" with scenarios {
+  text = each("7", "Ж", "٣", "*A*")
+  stdout = "0 separation breaches in 1 play (1 row ignored)\n"
+  log = "time,credit\n07:00,Ana Ruiz\n07:05,Spot {text}\n"
+  expect_report(log, "--ignore '{text}'", CommandResult { stdout }, with_newsboys)
+}
+
 const station_with_groups = """
   artist,window,aliases,members
   Ana Ruiz,,,
