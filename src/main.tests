@@ -754,13 +754,33 @@ fn Spin.via(self, act: Act) -> Act? {
 
 fn Spin.artists(self) -> List<Act> { @named() + Act.all.filter(act => @via(act) is not none) }
 
-fn rows_as_aired(spins: [Spin]) -> List<Int> {
-  List.filled_by(spins.size, row => Int(row)).sorted_by(row => (Int(spins[row].slot), row))
+// What --ignore can be given. The last two fit no credit.
+table Ignored  | text: Str {
+  fragment     | "ZOE"
+  inside_names | "ruiz"
+  across_acts  | "Kol feat. Ana"
+  part_of_word | "Rui"
+  out_of_order | "Kol DJ"
 }
 
-fn model_credits(spins: [Spin]) -> Text {
+fn Spin.holds(self, ignored: Ignored) -> Bool {
+  " {@credit()} ".lower_ascii().contains(" {ignored.text} ".lower_ascii())
+}
+
+// The rows that are plays, in the log's order.
+fn played_rows(spins: [Spin], texts: [Ignored]) -> List<Int> {
+  List
+    .filled_by(spins.size, row => Int(row))
+    .filter(row => not texts.any(text => spins[row].holds(text)))
+}
+
+fn rows_as_aired(spins: [Spin], played: [Int]) -> List<Int> {
+  played.sorted_by(row => (Int(spins[row].slot), row))
+}
+
+fn model_credits(spins: [Spin], played: [Int]) -> Text {
   var text = ""
-  for row in rows_as_aired(spins) {
+  for row in rows_as_aired(spins, played) {
     listed = spins[row].artists()
     text.add("{describe_row(spins, row)}\n")
     for act in listed {
@@ -787,8 +807,8 @@ fn model_artist(act: Act, earlier: Spin, later: Spin, shared: [Act]) -> Text? {
 }
 
 // Tries every pair of plays, and returns a paragraph for each breach.
-fn model_breaches(spins: [Spin]) -> List<Text> {
-  rows = rows_as_aired(spins)
+fn model_breaches(spins: [Spin], played: [Int]) -> List<Text> {
+  rows = rows_as_aired(spins, played)
   var paragraphs = List<Text>()
   for at, first in rows {
     for second in rows[at + 1..] {
@@ -807,14 +827,14 @@ fn model_breaches(spins: [Spin]) -> List<Text> {
   paragraphs
 }
 
-fn model_fragments(spins: [Spin]) -> Text {
-  unknown = distinct(spins.flat_map(spin => spin.acts)).filter(act => not act.is_listed())
+fn model_fragments(spins: [Spin], played: [Int]) -> Text {
+  unknown = distinct(played.flat_map(row => spins[row].acts)).filter(act => not act.is_listed())
   if unknown.is_empty() { return "" }
   var text = "\n{unknown.size.with_noun("fragment matches", "fragments match")} no catalog name\n\n"
   for act in unknown {
     var lines = List<Text>()
-    for row, spin in spins {
-      if spin.acts.has(act) { lines.push("{row + 2}") }
+    for row in played {
+      if spins[row].acts.has(act) { lines.push("{row + 2}") }
     }
 
     text.add(
@@ -826,21 +846,39 @@ fn model_fragments(spins: [Spin]) -> Text {
   text
 }
 
+fn expect_model(spins: [Spin], shows_credits: Bool, texts: [Ignored]) {
+  played = played_rows(spins, texts)
+  ignored = spins.size - played.size
+  breaches = model_breaches(spins, played)
+  stdout = (if shows_credits { model_credits(spins, played) } else { "" })
+    + "{breaches.size.with_noun("separation breach", "separation breaches")} "
+    + "in {played.size.with_noun("play", "plays")}"
+    + (if ignored > 0 { " ({ignored.with_noun("row", "rows")} ignored)\n" } else { "\n" })
+    + breaches.join("")
+    + model_fragments(spins, played)
+
+  expect_report(
+    "time,credit\n" + spins.map(spin => "{spin.time()},{spin.credit()}\n").join(""),
+    texts.map(each => "--ignore '{each.text}' ").join("")
+      + if shows_credits { "--credits" } else { "" },
+    CommandResult { exit_code: if breaches.is_empty() { 0 } else { 1 }, stdout },
+    station_with_groups,
+  )
+}
+
 test "the whole report and the exit code agree with a plain model" (
   spins: Spins,
   shows_credits: Bool,
 ) with scenarios {
-  breaches = model_breaches(spins)
-  stdout = (if shows_credits { model_credits(spins) } else { "" })
-    + "{breaches.size.with_noun("separation breach", "separation breaches")} "
-    + "in {spins.size.with_noun("play", "plays")}\n"
-    + breaches.join("")
-    + model_fragments(spins)
+  expect_model(spins, shows_credits, [])
+}
 
-  expect_report(
-    "time,credit\n" + spins.map(spin => "{spin.time()},{spin.credit()}\n").join(""),
-    if shows_credits { "--credits" } else { "" },
-    CommandResult { exit_code: if breaches.is_empty() { 0 } else { 1 }, stdout },
-    station_with_groups,
-  )
+type Texts = List<Ignored> where 1 <= it.size <= 3
+
+test "the report agrees with the model when rows are ignored, too" (
+  spins: Spins,
+  shows_credits: Bool,
+  texts: Texts,
+) with scenarios {
+  expect_model(spins, shows_credits, texts)
 }
