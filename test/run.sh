@@ -47,3 +47,4 @@ expect_text err 'UTF-8'
 expect_exit 0 "$PROGRAM" --help
 expect_text out usage
 expect_text out 'aliases and members'
+expect_text out '--ignore TEXT'
