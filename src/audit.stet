@@ -55,6 +55,13 @@ spec fn is_backed_by_credit(play: Play, station: Catalog) -> Bool {
   }
 }
 
+// Whether some run of the credit's whole words and marks is one of the texts.
+spec fn holds_any(credit: Str, texts: [Text]) -> Bool {
+  any mention: Mention {
+    mentions.is_genuine(mention, words.tokenize(credit), keys_of(texts))
+  }
+}
+
 spec fn has_line(unmatched: [Unmatched], line: Size) -> Bool {
   any listed in unmatched { listed.lines.has(line) }
 }
@@ -107,7 +114,12 @@ fn add_fragments(
   }
 }
 
-fn keys_of(texts: [Text]) -> List<Text> { texts.map(text => words.name_key(text)) }
+fn keys_of(texts: [Text]) -> List<Text> {
+  claim result.size == texts.size
+  claim every at, text in texts { result[at] == words.name_key(text) }
+
+  texts.map(text => words.name_key(text))
+}
 
 // An entry is ignored if its credit holds any of `ignored_texts`.
 pub fn run(station: Catalog, entries: [Entry], ignored_texts: [Text]) -> Audit {
@@ -116,6 +128,18 @@ pub fn run(station: Catalog, entries: [Entry], ignored_texts: [Text]) -> Audit {
   // Each entry is counted once, either as a play or as ignored.
   claim if succeeds {
     is_permutation(result.plays.map(play => play.entry) + result.ignored, entries)
+  }
+
+  // An entry whose credit holds none of the texts is never ignored.
+  claim if succeeds {
+    every entry in result.ignored { holds_any(entry.credit, ignored_texts) }
+  }
+
+  claim if succeeds and ignored_texts.is_empty() { result.ignored.is_empty() }
+
+  // No play's credit has a text that the search can find.
+  claim if succeeds and Finder.new(keys_of(ignored_texts)) is some(texts) {
+    every play in result.plays { texts.find(words.tokenize(play.entry.credit)).is_empty() }
   }
 
   // A play has just the artists that were matched in its own credit, and their members.
@@ -148,12 +172,22 @@ pub fn run(station: Catalog, entries: [Entry], ignored_texts: [Text]) -> Audit {
   suggester = Suggester.new(station.keys, station.owners)
   var plays = List<Play>(), ignored = List<Entry>(), unmatched = Map<Text, Unmatched>()
   for at, entry in entries {
-    invariant plays.size + ignored.size == at
+    invariant is_permutation(plays.map(play => play.entry) + ignored, entries[..at])
+    invariant every done in ignored { holds_any(done.credit, ignored_texts) }
+    invariant every play in plays {
+      text_finder.find(words.tokenize(play.entry.credit)).is_empty()
+    }
+
+    invariant every play in plays {
+      counts_for_just(play, finder.find(words.tokenize(play.entry.credit)), station)
+    }
+
     invariant every play in plays { is_backed_by_credit(play, station) }
     invariant every play in plays { is_accounted_for(play, unmatched.values()) }
 
     tokens = words.tokenize(entry.credit)
     if not ignored_texts.is_empty() and not text_finder.find(tokens).is_empty() {
+      prove mentions.is_genuine(text_finder.find(tokens)[0], tokens, ignored_keys)
       ignored.push(entry)
       continue
     }

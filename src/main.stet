@@ -47,10 +47,11 @@ fn load<T: Owned>(file: cli.File, parse: fn(Str) -> T fails sheet.Mistake) -> T 
 // Returns whether the log has any breach.
 fn run(options: Options) -> Bool {
   // The audit is of all that was read, and the report is of that audit.
-  claim before audit.run(checked_against, checked_entries, _) {
+  claim before audit.run(checked_against, checked_entries, texts) {
     (last catalog.parse returned parsed and identical(parsed, checked_against))
       and last play_log.parse returned logged
       and logged == checked_entries
+      and texts == options.ignore
   }
 
   claim before report.write(reported, _, _) {
