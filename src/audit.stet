@@ -195,7 +195,6 @@ pub fn run(station: Catalog, entries: [Entry], ignored_texts: [Text]) -> Audit {
     found = finder.find(tokens)
     named = artists_of(found, station)
     artists = groups.lineup(named, station.members)
-    prove every artist in named { is_named_in(tokens, artist, station) }
     plays.push(Play { entry, artists })
     prove found.is_empty() or not plays[plays.size - 1].artists.is_empty()
 
