@@ -43,6 +43,7 @@ A cell that begins with a quote has to be quoted as a whole, with its own quotes
 | `--window 60` | Sets the window of artists that have none in the catalog. The default is 90 minutes. |
 | `--day-starts 06:00` | For a log with no dates that runs past midnight: earlier times are on the next day. |
 | `--credits` | First lists every play, with the artists that were found in its credit, and their members. |
+| `--ignore News` | Leaves out each row whose credit holds this text. It may be given several times. |
 
 It exits with 0 if there's no breach, 1 if there is, 2 for a bad file or option, and 3 if the report
 couldn't be written. A closed pipe, as after `| head`, ends it quietly with 141. A fragment never
@@ -75,6 +76,21 @@ ten minutes only lists Genesis, though `--credits` shows every member.
 A catalog is refused if one spelling belongs to two artists, if a member isn't in it, or if a group
 is its own member at any depth.
 
+## Leaving out talk
+    $ out/credit-splitter catalog.csv log.csv --ignore News --ignore "Station ID"
+    1 separation breach in 5 plays (3 rows ignored)
+
+A row is ignored if its credit holds any of the texts. A text is compared as a name is: as whole words
+in order, whatever the case and accents. So `News` fits "NEWS at 7", and not "Newsboys". The title
+isn't searched. A text with no letter or digit is refused.
+
+An ignored row isn't a play, so it's in no breach, isn't shown by `--credits` and gives no fragments.
+That's so even if it names an artist: `News` also leaves out "Huey Lewis and the News". Use a longer
+text, such as `"News at"`, to spare them.
+
+The whole log is still read. An ignored row with a bad time gets it refused, and its time and date
+count for the warning about midnight, and for whether the `date` cells differ.
+
 ## Limits
 - An entry of `aliases` or `members` can't hold a semicolon, even in quotes. To make a member of an
   artist whose name has one, give them an alias without it.
@@ -94,16 +110,18 @@ The proofs cover runs that finish. They don't rule out a crash, or the refusal o
 | Aliases and members | Unless the catalog is refused, an artist's spellings are just their name and the aliases on their rows, and no spelling stands for two artists. A group's own members are just the artists that the entries on its rows stand for. | Cutting a cell into entries. Which catalogs are refused, as for a group that's its own member, and at which line. |
 | Words | A name or a credit is cut into whole words and single marks, never inside a word. None is lost, unless nothing is left of it once accents are ignored. | Which characters are letters, apostrophes, spaces or invisible. Ignoring case, accents and typography. |
 | Names | The names and aliases that count in a credit start and end on word boundaries, and never overlap, so a name inside a longer one isn't counted again. A name that the search found is only passed over for an overlapping one that's longer, or as long and starts no later. Length is the name's number of characters, without spaces. | That the search finds every place where a name occurs. |
-| Plays | Each row of the log becomes one play, which counts for the artists whose spellings were matched in its own credit, and for their members at every depth, once each, and no others. A member who wasn't matched is via a matched group that has them. | The order of a play's artists, and that the group is the credit's leftmost. |
+| Ignored rows | Each row of the log is counted once, either as a play or as ignored. A row is only ignored if its credit holds one of the texts as whole words, so none is without `--ignore`. A row in which the search found a text is never a play. | That the search finds every text that a credit holds. Which texts are refused. |
+| Plays | Each row that isn't ignored becomes one play, which counts for the artists whose spellings were matched in its own credit, and for their members at every depth, once each, and no others. A member who wasn't matched is via a matched group that has them. | The order of a play's artists, and that the group is the credit's leftmost. |
 | Breaches | A breach is found exactly when two of those plays count for the same artist and start closer together than that artist's window. Each pair is found once, with every such artist. | |
 | Fragments | Every word or mark of a credit that's in no matched name is in a fragment, except for joining words, such as feat and x, and a few marks. No part of a matched name is in one. Each play whose credit has anything visible has an artist, or has its line under a listed fragment. | Which words and marks those are, which characters are visible, and that a joining word is only left out between two names. That each fragment of the log is listed under its own text, and the suggestions. |
-| The result | The check is given all the rows that were read, and the report is given its result. A check only exits with 0 or 1 after the report has been written, and with 0 just if it found no breach. If writing fails, it exits with 3. | What the report says, including which members a breach leaves off. The options, the warning about midnight, and the exit code 2. |
+| The result | The check is given all the rows that were read and the `--ignore` texts, and the report is given its result. A check only exits with 0 or 1 after the report has been written, and with 0 just if it found no breach. If writing fails, it exits with 3. | What the report says, including which members a breach leaves off. The options, the warning about midnight, and the exit code 2. |
 
 **Checked on every run:** each match that the search reports on whole words is compared with its
-catalog name, and the program crashes if they differ. The proofs about names rely on that check to
-know that the words at that place are the name.
+catalog name or `--ignore` text, and the program crashes if they differ. The proofs about names and
+ignored rows rely on that check to know that the words at that place are the ones that were sought.
 
-The matching, the count of typos, the members of groups, the refusal of aliases and members, the path
-from the files to the breaches, and the whole printed report with its exit code are also compared
-with slow, plain models on generated input. Scripts run 100,000 names against 40,000 plays, try
-100,000 groups inside one another, and write the report to a full disk.
+The matching, the count of typos, the members of groups, the refusal of aliases and members, the
+path from the files to the breaches, and the whole printed report with its exit code are also
+compared with slow, plain models on generated input, the report with and without `--ignore`. Scripts
+run 100,000 names against 40,000 plays and 5,000 texts against 80,000 rows, try 100,000 groups
+inside one another, and write the report to a full disk.
