@@ -104,24 +104,33 @@ count for the warning about midnight, and for whether the `date` cells differ.
 ## What's proved and what's tested
 The proofs cover runs that finish. They don't rule out a crash, or the refusal of a good file.
 
+They also don't show that a log which passes has no breach. That depends on three jobs that are only
+tested, and that the rules below take on trust:
+- **Reading:** turning a file into rows and cells, with their headings and line numbers, and telling
+  what a date, a time, a window or an option means. That includes guessing the separator, noticing a
+  row that stray quotes have swallowed, and cutting a list at its semicolons.
+- **Comparing text:** cutting it into characters, telling which are letters, apostrophes, spaces or
+  invisible, and ignoring case, accents and the style of punctuation.
+- **Searching:** finding every place where a name, an alias or an `--ignore` text occurs in a credit.
+
 | Step | Proved | Only tested |
 |-|-|-|
-| Reading the files | Unless a file is refused, no CSV record below its headings is skipped, except one whose cells are all blank. Each row of the log keeps its own time, credit and title. Its date is joined to its time just if the `date` cells differ and no time has a date of its own. Each row of the catalog has its artist listed, with that row's window or else the default, and nobody else is listed. | Getting its text from the disk, telling where lines end and which are only spaces, guessing the separator, accepting stray quotes, and noticing a row that they've swallowed. Reading headings, line numbers, whether a time has a date, and what a date, a time or a window means. Which files are refused. |
-| Aliases and members | Unless the catalog is refused, an artist's spellings are just their name and the aliases on their rows, and no spelling stands for two artists. A group's own members are just the artists that the entries on its rows stand for. | Cutting a cell into entries. Which catalogs are refused, as for a group that's its own member, and at which line. |
-| Words | A name or a credit is cut into whole words and single marks, never inside a word. None is lost, unless nothing is left of it once accents are ignored. | Which characters are letters, apostrophes, spaces or invisible. Ignoring case, accents and typography. |
-| Names | The names and aliases that count in a credit start and end on word boundaries, and never overlap, so a name inside a longer one isn't counted again. A name that the search found is only passed over for an overlapping one that's longer, or as long and starts no later. Length is the name's number of characters, without spaces. | That the search finds every place where a name occurs. |
-| Ignored rows | Each row of the log is counted once, either as a play or as ignored. A row is only ignored if its credit holds one of the texts as whole words, so none is without `--ignore`. A row in which the search found a text is never a play. | That the search finds every text that a credit holds. Which texts are refused. |
-| Plays | Each row that isn't ignored becomes one play, which counts for the artists whose spellings were matched in its own credit, and for their members at every depth, once each, and no others. A member who wasn't matched is via a matched group that has them. | The order of a play's artists, and that the group is the credit's leftmost. |
-| Breaches | A breach is found exactly when two of those plays count for the same artist and start closer together than that artist's window. Each pair is found once, with every such artist. | |
-| Fragments | Every word or mark of a credit that's in no matched name is in a fragment, except for joining words, such as feat and x, and a few marks. No part of a matched name is in one. Each play whose credit has anything visible has an artist, or has its line under a listed fragment. | Which words and marks those are, which characters are visible, and that a joining word is only left out between two names. That each fragment of the log is listed under its own text, and the suggestions. |
-| The result | The check is given all the rows that were read and the `--ignore` texts, and the report is given its result. A check only exits with 0 or 1 after the report has been written, and with 0 just if it found no breach. If writing fails, it exits with 3. | What the report says, including which members a breach leaves off. The options, the warning about midnight, and the exit code 2. |
+| The log | No row is skipped, unless all its cells are blank. Each keeps its own time, credit and title. Its date is joined to its time exactly when the `date` cells differ and no time has a date of its own. | Which logs are refused, and the warning about midnight. |
+| The catalog | It has each row's artist, with that row's window or else the default, and nobody else. An artist has just the aliases and members that their rows list. No spelling stands for two artists. | Which catalogs are refused, such as one with a group that's its own member, and at which line. |
+| Words | A name or a credit is cut into whole words and single marks, never inside a word. None is lost, except an accent with no letter. | |
+| Names | The names and aliases that count in a credit start and end on word boundaries. They never overlap, so a name inside a longer one isn't counted again. A name that was found only loses to an overlapping one that has more characters, or as many and starts no later. Spaces aren't counted. | |
+| Ignored rows | Each row of the log is counted once, either as a play or as ignored. A row is only ignored if its credit holds one of the texts as whole words, so none is without `--ignore`. A row in which a text was found is always ignored. | Which texts are refused. |
+| Plays | A play counts for the artists that were matched in its credit and for their members at every depth, once each, and for nobody else. A member who wasn't matched is "via" a matched group that has them. | The order of a play's artists, and that the "via" group is the credit's leftmost. |
+| Breaches | A breach is found exactly when two plays count for the same artist and start closer together than that artist's window. Each pair is found once, with every such artist. | |
+| Fragments | When a credit is split, whatever is in no matched name goes into a fragment, except joining words, such as feat and x, and a few marks. No part of a matched name does. A play that has no artist has its line in the list of fragments, unless its credit has nothing visible. | That every fragment reaches that list, even an unknown guest beside a known artist. Which words and marks are left out, and that a joining word needs a name on each side. The suggestions. |
+| The result | Every row that was read is checked, and the report is made from that check. The exit code is only 0 or 1 once the report has been written, and is then 0 exactly when no breach was found. If writing fails, it's 3. | What the report says: that it prints every breach and the right counts, and which members it leaves off. The exit code 2. |
 
-**Checked on every run:** each match that the search reports on whole words is compared with its
-catalog name or `--ignore` text, and the program crashes if they differ. The proofs about names and
-ignored rows rely on that check to know that the words at that place are the ones that were sought.
+**Checked on every run:** each match that the search finds is compared with its catalog name or
+`--ignore` text, and the program crashes if they differ. The proofs about names and ignored rows rely
+on that check to rule out a false match.
 
-The matching, the count of typos, the members of groups, the refusal of aliases and members, the
-path from the files to the breaches, and the whole printed report with its exit code are also
-compared with slow, plain models on generated input, the report with and without `--ignore`. Scripts
-run 100,000 names against 40,000 plays and 5,000 texts against 80,000 rows, try 100,000 groups
-inside one another, and write the report to a full disk.
+The tests compare the program with slow, plain models on generated input. Those cover matching names,
+counting typos, the members of groups, which aliases and members are refused, the breaches, and the
+whole report and its exit code, with and without `--ignore`. Scripts run 100,000 names against 40,000
+plays and 5,000 texts against 80,000 rows, try 100,000 groups inside one another, and write the report
+to a full disk.
