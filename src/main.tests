@@ -680,6 +680,85 @@ test "one letter or digit, of any script, is enough for a text" with scenarios {
   expect_report(log, "--ignore '{text}'", CommandResult { stdout }, with_newsboys)
 }
 
+test "--ignore spares the artists whose names hold a text" with scenarios {
+  listing = "artist\nHuey Lewis & The News\nWeather Report\nTraffic\nAna Ruiz\nGood News\n"
+  log = """
+    time,credit,title
+    07:00,News at 7,
+    07:05,Huey Lewis & The News,The Power of Love
+    07:10,Weather,
+    07:20,Weather Report,Birdland
+    07:25,Ana Ruiz,Fuego
+    07:35,Huey Lewis & The News,Hip to Be Square
+    07:40,Ana Ruiz feat. Good News,Noche
+    07:50,Weather Report,Teen Town
+    """
+  stdout = """
+    3 separation breaches in 6 plays (2 rows ignored)
+
+    30m apart: Huey Lewis & The News (window 1h30m)
+      07:05  Huey Lewis & The News, "The Power of Love" (line 3)
+      07:35  Huey Lewis & The News, "Hip to Be Square" (line 7)
+
+    30m apart: Weather Report (window 1h30m)
+      07:20  Weather Report, "Birdland" (line 5)
+      07:50  Weather Report, "Teen Town" (line 9)
+
+    15m apart: Ana Ruiz (window 1h30m)
+      07:25  Ana Ruiz, "Fuego" (line 6)
+      07:40  Ana Ruiz feat. Good News, "Noche" (line 8)
+
+    """
+  options = "--ignore News --ignore Weather"
+  expect_report(log, options, CommandResult { exit_code: 1, stdout }, listing)
+}
+
+test "a row with a text beside a name or an alias is a play, with its members and fragments"
+    with scenarios {
+  listing = """
+    artist,window,aliases,members
+    Ana Ruiz,90,Anita,
+    Genesis,60,,Phil Collins
+    Phil Collins,2h,,
+    """
+  log = """
+    time,credit
+    08:00,Anita (Promo Only edit)
+    08:05,Promo: Summer Jam
+    08:10,Ana Ruiz
+    08:20,Promo: Genesis
+    09:30,Phil Collins
+    """
+  stdout = """
+    08:00  Anita (Promo Only edit) (line 2)
+      Ana Ruiz
+    08:10  Ana Ruiz (line 4)
+      Ana Ruiz
+    08:20  Promo: Genesis (line 5)
+      Genesis
+      Phil Collins (via Genesis)
+    09:30  Phil Collins (line 6)
+      Phil Collins
+
+    2 separation breaches in 4 plays (1 row ignored)
+
+    10m apart: Ana Ruiz (window 1h30m)
+      08:00  Anita (Promo Only edit) (line 2)
+      08:10  Ana Ruiz (line 4)
+
+    1h10m apart: Phil Collins (window 2h, via Genesis)
+      08:20  Promo: Genesis (line 5)
+      09:30  Phil Collins (line 6)
+
+    2 fragments match no catalog name
+
+    "Promo Only edit" (line 2)
+    "Promo" (line 5)
+
+    """
+  expect_report(log, "--ignore Promo --credits", CommandResult { exit_code: 1, stdout }, listing)
+}
+
 const station_with_groups = """
   artist,window,aliases,members
   Ana Ruiz,,,
