@@ -135,6 +135,11 @@ pub fn run(station: Catalog, entries: [Entry], ignored_texts: [Text]) -> Audit {
     every entry in result.ignored { holds_any(entry.credit, ignored_texts) }
   }
 
+  // An entry in which an artist can be found is never ignored, so no text can hide a breach.
+  claim if succeeds and Finder.new(station.keys) is some(names) {
+    every entry in result.ignored { names.find(words.tokenize(entry.credit)).is_empty() }
+  }
+
   claim if succeeds and ignored_texts.is_empty() { result.ignored.is_empty() }
 
   // No play's credit has a text that the search can find.

@@ -198,6 +198,33 @@ test "a row that holds a text is ignored even if it names an artist" {
   expect is_ignored(each("News with Ana Ruiz", "Huey Lewis and the News"), ["News"], listing)
 }
 
+// Some of these words make names, aliases and groups, alone or side by side, and some make nothing.
+const talk_words: List<Text> = ["Good", "News", "Promo", "Ana", "Anita", "Duo", "&", "at"]
+const talk_catalog = "artist,aliases,members\nGood News,,\nAna,Anita,\nDuo,,Ana; Good News\n"
+type TalkWord = Int where 0 <= it <= 7
+type Phrase = List<TalkWord> where 1 <= it.size <= 3
+
+fn phrase_text(phrase: [TalkWord]) -> Text { phrase.map(word => talk_words[word]).join(" ") }
+
+fn breach_lines(checked: Audit) -> List<(Size, Size, List<Size>)> {
+  checked.breaches.map(breach => {
+    (
+      checked.plays[breach.first].entry.line,
+      checked.plays[breach.second].entry.line,
+      breach.artists,
+    )
+  })
+}
+
+test "whatever the texts to ignore, the breaches are the same as with none" (
+  rows: List<(Slot, Phrase)>,
+  texts: List<Phrase>,
+) {
+  log = "time,credit\n" + rows.map(((slot, credit)) => "{slot}:00,{phrase_text(credit)}\n").join("")
+  expect breach_lines(audit_of(talk_catalog, log, ignore: texts.map(text => phrase_text(text))))
+    == breach_lines(audit_of(talk_catalog, log))
+}
+
 test "a damaged file is checked or refused, and never panics" (
   position: u16,
   new: Char,
