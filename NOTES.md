@@ -1,23 +1,19 @@
 # Notes
 
-## Open questions
-- Should `--ignore` spare a row whose text is only part of a catalog name? `--ignore News` ignores
-  "Huey Lewis and the News" even if the catalog has that band, so a breach of theirs goes unreported.
-  That follows the ticket, which ignores a row "if its credit holds any of the texts".
-
 ## Rules that must always hold
 1. The names that are matched in one credit never overlap, so a name that lies inside a longer
    matched name isn't counted again.
 2. Each matched name starts and ends on a word boundary.
-3. No collaborator stays hidden: a catalog name in a play's credit is only passed over for an
+3. No collaborator stays hidden: a catalog name in any row's credit is only passed over for an
    overlapping name that's at least as long.
 4. A breach is reported exactly when two plays count for the same artist and start closer together
    than that artist's window, counting their dates. Each such pair is reported once.
-5. A part of a play's credit that matches no catalog name is listed, unless it only joins names. Every
-   play with anything visible in its credit gives an artist or a listed fragment.
-6. Every row of the log is counted once, either as a play or as ignored. No play is ever skipped,
-   since that could hide a breach. A row that can't be read stops the check, even if it would have
-   been ignored.
+5. A part of a play's credit that matches no catalog name is listed, unless it only joins names. That
+   covers every credit that names an artist. Every play with anything visible in its credit gives an
+   artist or a listed fragment.
+6. Every row of the log is counted once, either as a play or as ignored. A row that names a catalog
+   artist, by name or alias, is never skipped, so `--ignore` never changes which breaches are reported.
+   A row that can't be read stops the check, even if it would have been ignored.
 7. A play counts for just the artists that its credit names, in any spelling, and for their members
    at every depth.
 8. One spelling never stands for two artists.
@@ -58,7 +54,7 @@
   via, the earlier play's first, and the same group only once. A member is left off if both plays
   have them via the same group, and that group is on the line.
 - An `--ignore` text has the words and punctuation that a name would. So `News` fits "News-Talk" and
-  not "News's", and `Station ID` doesn't fit "Station-ID". It doesn't compete with catalog names.
+  not "News's", and `Station ID` doesn't fit "Station-ID".
 - An `--ignore` text needs a letter or digit, of any script, as it's written. So `™` is refused.
   One whose only letters are dropped like accents, as the Arabic tatweel is, is compared without them,
   and fits no row if nothing is left.

@@ -43,7 +43,7 @@ A cell that begins with a quote has to be quoted as a whole, with its own quotes
 | `--window 60` | Sets the window of artists that have none in the catalog. The default is 90 minutes. |
 | `--day-starts 06:00` | For a log with no dates that runs past midnight: earlier times are on the next day. |
 | `--credits` | First lists every play, with the artists that were found in its credit, and their members. |
-| `--ignore News` | Leaves out each row whose credit holds this text. It may be given several times. |
+| `--ignore News` | Leaves out each row whose credit holds this text and names no catalog artist. It may be given several times. |
 
 It exits with 0 if there's no breach, 1 if there is, 2 for a bad file or option, and 3 if the report
 couldn't be written. A closed pipe, as after `| head`, ends it quietly with 141. A fragment never
@@ -80,13 +80,14 @@ is its own member at any depth.
     $ out/credit-splitter catalog.csv log.csv --ignore News --ignore "Station ID"
     1 separation breach in 5 plays (3 rows ignored)
 
-A row is ignored if its credit holds any of the texts. A text is compared as a name is: as whole words
-in order, whatever the case and accents. So `News` fits "NEWS at 7", and not "Newsboys". The title
-isn't searched. A text with no letter or digit is refused.
+A row is ignored if its credit holds any of the texts, and names no catalog artist by name or alias. A
+text is compared as a name is: as whole words in order, whatever the case and accents. So `News` fits
+"NEWS at 7", and not "Newsboys". The title isn't searched. A text with no letter or digit is refused.
 
-An ignored row isn't a play, so it's in no breach, isn't shown by `--credits` and gives no fragments.
-That's so even if it names an artist: `News` also leaves out "Huey Lewis and the News". Use a longer
-text, such as `"News at"`, to spare them.
+An ignored row isn't a play, so it isn't shown by `--credits` and gives no fragments. Any other row is
+a play like the rest, with its members and fragments, so `--ignore` never changes which breaches are
+reported. If the catalog has them, "Huey Lewis & The News" counts despite `--ignore News`, and "Promo:
+Genesis" is a play of Genesis despite `--ignore Promo`.
 
 The whole log is still read. An ignored row with a bad time gets it refused, and its time and date
 count for the warning about midnight, and for whether the `date` cells differ.
@@ -119,7 +120,7 @@ tested, and that the rules below take on trust:
 | The catalog | It has each row's artist, with that row's window or else the default, and nobody else. An artist has just the aliases and members that their rows list. No spelling stands for two artists. | Which catalogs are refused, such as one with a group that's its own member, and at which line. |
 | Words | A name or a credit is cut into whole words and single marks, never inside a word. None is lost, except an accent with no letter. | |
 | Names | The names and aliases that count in a credit start and end on word boundaries. They never overlap, so a name inside a longer one isn't counted again. A name that was found only loses to an overlapping one that has more characters, or as many and starts no later. Spaces aren't counted. | |
-| Ignored rows | Each row of the log is counted once, either as a play or as ignored. A row is only ignored if its credit holds one of the texts as whole words, so none is without `--ignore`. A row in which a text was found is always ignored. | Which texts are refused. |
+| Ignored rows | Each row of the log is counted once, either as a play or as ignored. A row is only ignored if its credit holds one of the texts as whole words, so none is without `--ignore`. A row in which a name or an alias was found is never ignored. Any other row in which a text was found always is. | Which texts are refused, and that the list of breaches is the same with and without `--ignore`. |
 | Plays | A play counts for the artists that were matched in its credit and for their members at every depth, once each, and for nobody else. A member who wasn't matched is "via" a matched group that has them. | The order of a play's artists, and that the "via" group is the credit's leftmost. |
 | Breaches | A breach is found exactly when two plays count for the same artist and start closer together than that artist's window. Each pair is found once, with every such artist. | |
 | Fragments | When a credit is split, whatever is in no matched name goes into a fragment, except joining words, such as feat and x, and a few marks. No part of a matched name does. A play that has no artist has its line in the list of fragments, unless its credit has nothing visible. | That every fragment reaches that list, even an unknown guest beside a known artist. Which words and marks are left out, and that a joining word needs a name on each side. The suggestions. |

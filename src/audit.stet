@@ -121,7 +121,7 @@ fn keys_of(texts: [Text]) -> List<Text> {
   texts.map(text => words.name_key(text))
 }
 
-// An entry is ignored if its credit holds any of `ignored_texts`.
+// An entry is ignored if its credit holds any of `ignored_texts`, and names no artist.
 pub fn run(station: Catalog, entries: [Entry], ignored_texts: [Text]) -> Audit {
   claim fails == (Finder.new(station.keys) is none or Finder.new(keys_of(ignored_texts)) is none)
 
@@ -142,9 +142,11 @@ pub fn run(station: Catalog, entries: [Entry], ignored_texts: [Text]) -> Audit {
 
   claim if succeeds and ignored_texts.is_empty() { result.ignored.is_empty() }
 
-  // No play's credit has a text that the search can find.
+  // A play only has a text that the search can find if it has an artist too.
   claim if succeeds and Finder.new(keys_of(ignored_texts)) is some(texts) {
-    every play in result.plays { texts.find(words.tokenize(play.entry.credit)).is_empty() }
+    every play in result.plays {
+      not play.artists.is_empty() or texts.find(words.tokenize(play.entry.credit)).is_empty()
+    }
   }
 
   // A play has just the artists that were matched in its own credit, and their members.
@@ -179,8 +181,9 @@ pub fn run(station: Catalog, entries: [Entry], ignored_texts: [Text]) -> Audit {
   for at, entry in entries {
     invariant is_permutation(plays.map(play => play.entry) + ignored, entries[..at])
     invariant every done in ignored { holds_any(done.credit, ignored_texts) }
+    invariant every done in ignored { finder.find(words.tokenize(done.credit)).is_empty() }
     invariant every play in plays {
-      text_finder.find(words.tokenize(play.entry.credit)).is_empty()
+      not play.artists.is_empty() or text_finder.find(words.tokenize(play.entry.credit)).is_empty()
     }
 
     invariant every play in plays {
@@ -191,13 +194,15 @@ pub fn run(station: Catalog, entries: [Entry], ignored_texts: [Text]) -> Audit {
     invariant every play in plays { is_accounted_for(play, unmatched.values()) }
 
     tokens = words.tokenize(entry.credit)
-    if not ignored_texts.is_empty() and not text_finder.find(tokens).is_empty() {
+    found = finder.find(tokens)
+    if found.is_empty()
+        and not ignored_texts.is_empty()
+        and not text_finder.find(tokens).is_empty() {
       prove mentions.is_genuine(text_finder.find(tokens)[0], tokens, ignored_keys)
       ignored.push(entry)
       continue
     }
 
-    found = finder.find(tokens)
     named = artists_of(found, station)
     artists = groups.lineup(named, station.members)
     plays.push(Play { entry, artists })

@@ -190,12 +190,13 @@ test "a text may be given twice, or lie inside another" {
 
 // Unicode counts the Arabic tatweel as a letter, but it's dropped like an accent.
 test "a text that leaves nothing to compare fits no row" {
-  expect not is_ignored(each("", "Ana Ruiz", "\u{640}"), ["\u{640}"])
+  expect not is_ignored(each("", "Ana Ruiz", "Zoe", "\u{640}"), ["\u{640}"])
 }
 
-test "a row that holds a text is ignored even if it names an artist" {
-  listing = "artist\nAna Ruiz\nHuey Lewis and the News\n"
-  expect is_ignored(each("News with Ana Ruiz", "Huey Lewis and the News"), ["News"], listing)
+test "a row that holds a text is only ignored if it names no artist, even one who's exempt" {
+  listing = "artist,window\nAna Ruiz,0\nHuey Lewis and the News,90\n"
+  expect not is_ignored(each("News with Ana Ruiz", "Huey Lewis and the News"), ["News"], listing)
+  expect is_ignored(each("News with Ana", "Huey Lewis & the News"), ["News"], listing)
 }
 
 // Some of these words make names, aliases and groups, alone or side by side, and some make nothing.

@@ -23,7 +23,7 @@ data Options {
   // earlier times with no date are after midnight
   day_starts: TimeOfDay = TimeOfDay { hour: 0, minute: 0, second: 0, ms: 0 },
   credits: Bool,              // first list every play, with the artists found in its credit
-  ignore: List<IgnoredText>,  // leave out the rows whose credit holds these words
+  ignore: List<IgnoredText>,  // leave out the rows whose credit holds these words and no artist
 }
 
 Options is cli.Cli {

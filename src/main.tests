@@ -833,13 +833,15 @@ fn Spin.via(self, act: Act) -> Act? {
 
 fn Spin.artists(self) -> List<Act> { @named() + Act.all.filter(act => @via(act) is not none) }
 
-// What --ignore can be given. The last two fit no credit.
+// What --ignore can be given. The last three fit no credit.
 table Ignored  | text: Str {
   fragment     | "ZOE"
   inside_names | "ruiz"
   across_acts  | "Kol feat. Ana"
+  across_typos | "Ruis feat. Colman"
   part_of_word | "Rui"
   out_of_order | "Kol DJ"
+  with_a_gap   | "Zoe Ruis"
 }
 
 fn Spin.holds(self, ignored: Ignored) -> Bool {
@@ -850,7 +852,9 @@ fn Spin.holds(self, ignored: Ignored) -> Bool {
 fn played_rows(spins: [Spin], texts: [Ignored]) -> List<Int> {
   List
     .filled_by(spins.size, row => Int(row))
-    .filter(row => not texts.any(text => spins[row].holds(text)))
+    .filter(
+      row => not spins[row].named().is_empty() or not texts.any(text => spins[row].holds(text))
+    )
 }
 
 fn rows_as_aired(spins: [Spin], played: [Int]) -> List<Int> {
