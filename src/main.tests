@@ -759,6 +759,48 @@ test "a row with a text beside a name or an alias is a play, with its members an
   expect_report(log, "--ignore Promo --credits", CommandResult { exit_code: 1, stdout }, listing)
 }
 
+// The report of Ana's plays at 08:00 and 08:10, where the first is on this line.
+fn anas_breach(line: Int) -> CommandResult {
+  stdout = """
+    1 separation breach in 2 plays
+
+    10m apart: Ana (window 1h30m)
+      08:00  Ana (line {line})
+      08:10  Ana (line {line + 1})
+
+    """
+  CommandResult { exit_code: 1, stdout }
+}
+
+test "commas, quotes, spacing and line breaks in the headings don't hide the separator"
+    with scenarios {
+  mark = each(";", "\t", "|")
+  (headings, row) = each(
+    ("time;credit;Composer, lyricist, arranger, publisher", ";Ana;x"),
+    ("time; \"credit\"", "; \"Ana\""),
+    ("\"time\"; \"credit\"", ";Ana"),
+    ("time;credit;\"Cart\nnumber\"", ";Ana;1"),
+  )
+  log = "{headings}\n08:00{row}\n08:10{row}\n".replace(";", mark)
+  expect_report(log, "", anas_breach(2 + headings.count("\n")), ana_and_kol)
+}
+
+test "a tab after a comma isn't the separator" with scenarios {
+  log = "time,\tcredit\n08:00,Ana\n08:10,\tAna\n"
+  expect_report(log, "", anas_breach(2), "artist,\twindow\nAna,90\n")
+}
+
+test "a catalog's separator is found as a log's is" with scenarios {
+  listing =
+    each("artist|window|\"Notes\n(internal)\"\nAna|90|x\n", "\"artist\"; \"window\"\nAna;90\n")
+  log = """
+    time; "credit"; Composer, lyricist, arranger, publisher
+    08:00; "Ana"; x
+    08:10; "Ana"; y
+    """
+  expect_report(log, "", anas_breach(2), listing)
+}
+
 const station_with_groups = """
   artist,window,aliases,members
   Ana Ruiz,,,
