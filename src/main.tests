@@ -1,5 +1,6 @@
 // These tests run the real main on a simulated machine.
 import server/scenarios { CommandResult, run_command, write_file }
+import ./exports { Export }
 
 const station = "artist,window\nAna Ruiz,\nRuiz,\nThe Ruiz Brothers,60\nDJ Kol,2h\n"
 
@@ -799,6 +800,36 @@ test "a catalog's separator is found as a log's is" with scenarios {
     08:10; "Ana"; y
     """
   expect_report(log, "", anas_breach(2), listing)
+}
+
+test "however the two files are exported, the report only differs in its line numbers" (
+  of_catalog: Export,
+  of_log: Export,
+) with scenarios {
+  listing = of_catalog.write([
+    ["Artist", "window", "aliases", "members"],
+    ["Earth, Wind & Fire", "20", "EWF; E|W|F", "Ana"],
+    ["Ana", "2h", "", ""],
+  ])
+  log = of_log.write([
+    ["time", "Credit", "title", "date"],
+    ["23:50", "E|W|F; Zoe", "Yes, No; Maybe", "2027-01-07"],
+    ["00:20", "Ana", "", "2027-01-08"],
+  ])
+  line = of_log.first_line()
+  stdout = """
+    1 separation breach in 2 plays
+
+    30m apart: Ana (window 2h, via Earth, Wind & Fire)
+      2027-01-07 23:50  E|W|F; Zoe, "Yes, No; Maybe" (line {line})
+      2027-01-08 00:20  Ana (line {line + 1})
+
+    1 fragment matches no catalog name
+
+    "Zoe" (line {line})
+
+    """
+  expect_report(log, "", CommandResult { exit_code: 1, stdout }, listing)
 }
 
 const station_with_groups = """
