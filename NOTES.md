@@ -19,6 +19,7 @@
 8. One spelling never stands for two artists.
 9. A row whose credit holds none of the `--ignore` texts is never ignored. So without that option,
    every row is a play.
+10. A file's separator changes nothing in the report.
 
 ## Other rules
 - Of two names that overlap, the longer wins wherever it starts, and then the earlier. So "Ana Ruiz
@@ -58,8 +59,8 @@
 - An `--ignore` text needs a letter or digit, of any script, as it's written. So `™` is refused.
   One whose only letters are dropped like accents, as the Arabic tatweel is, is compared without them,
   and fits no row if nothing is left.
-- Cells can be separated by commas, semicolons, tabs or bars. Headings can be in any case, and other
-  columns are ignored. Empty rows are left out, and a play may have an empty credit.
+- Headings can be in any case, and other columns are ignored.
+  Empty rows are left out, and a play may have an empty credit.
 - A line of only spaces, of any kind, or tabs is an empty row, even above the headings. Later lines
   keep their numbers. Inside a quoted cell, it's part of that cell.
 - Lines can end with LF, CR LF or CR, in any mix.

@@ -27,6 +27,11 @@ Both files are CSV in UTF-8, with headings in the first row.
   Times are like `14:05`, `14:05:30`, `2027-01-07 14:05` or `2027-01-07T14:05:00-05:00`. On a night
   when the clocks change, use the last of those forms.
 
+Cells can be separated by commas, semicolons, tabs or bars. If just one of the four gives the headings
+the columns that the file needs (`time` and `credit`, or `artist`), that's the separator. If several
+do, or none, it's guessed from the first line of the headings, as the one that splits it into the most
+cells. A line that none splits is read with commas.
+
 The `date` column is ignored if the times have dates of their own. Otherwise:
 - If its cells differ, each is joined to its row's time, and the report prints both. They must all be
   real dates like `2027-01-07`, or the log is refused. `--day-starts` has no effect.
@@ -108,7 +113,7 @@ The proofs cover runs that finish. They don't rule out a crash, or the refusal o
 They also don't show that a log which passes has no breach. That depends on three jobs that are only
 tested, and that the rules below take on trust:
 - **Reading:** turning a file into rows and cells, with their headings and line numbers, and telling
-  what a date, a time, a window or an option means. That includes guessing the separator, noticing a
+  what a date, a time, a window or an option means. That includes choosing the separator, noticing a
   row that stray quotes have swallowed, and cutting a list at its semicolons.
 - **Comparing text:** cutting it into characters, telling which are letters, apostrophes, spaces or
   invisible, and ignoring case, accents and the style of punctuation.

@@ -20,6 +20,7 @@ pub type Catalog {
   pub readonly members: List<List<Size>>,
 } where keys.size == owners.size and members.size == artists.size
 
+const layout = sheet.Layout { needed: ["artist"] }
 const headings_without_window: List<Text> = ["artist", "aliases", "members"]
 
 // Whether the row has this key's name, and gives it this window.
@@ -95,7 +96,7 @@ spec fn Catalog.has_members_of(self, listing: Sheet) -> Bool {
 pub fn parse(text: Str, default_window: Window) -> Catalog {
   // Unless the whole catalog is refused, each row's artist is in it, with that row's window.
   claim if succeeds {
-    sheet.parse(text) returns read and every row in read.rows {
+    sheet.parse(text, layout) returns read and every row in read.rows {
       any artist in result.artists {
         lists(read, row, words.name_key(artist.name), artist.window, default_window)
       }
@@ -103,17 +104,17 @@ pub fn parse(text: Str, default_window: Window) -> Catalog {
   }
 
   claim if succeeds {
-    sheet.parse(text) returns read and every artist in result.artists {
+    sheet.parse(text, layout) returns read and every artist in result.artists {
       any row in read.rows { read.cell(row, "artist") == artist.name }
     }
   }
 
   claim if succeeds {
-    sheet.parse(text) returns read and result.has_spellings_of(read)
+    sheet.parse(text, layout) returns read and result.has_spellings_of(read)
   }
 
   claim if succeeds {
-    sheet.parse(text) returns read and result.has_members_of(read)
+    sheet.parse(text, layout) returns read and result.has_members_of(read)
   }
 
   // One spelling never stands for two artists.
@@ -123,7 +124,7 @@ pub fn parse(text: Str, default_window: Window) -> Catalog {
     }
   }
 
-  listing = sheet.parse(text)
+  listing = sheet.parse(text, layout)
   name_column = listing.column("artist")
 
   // If any other column could be ignored, a misspelled heading would lose every window unnoticed.

@@ -6,6 +6,8 @@ import ./sheet { Row, Sheet }
 // with other entries of the same log, since it may have a made-up date or time zone.
 pub data Entry { line: Size, time: Text, start: Moment, credit: Text, title: Text }
 
+const layout = sheet.Layout { needed: ["time", "credit"] }
+
 // Times can only be compared if they're written in the same style.
 table Style | description: Str {
   clock     | "no date"
@@ -45,12 +47,12 @@ spec fn is_entry_of(entry: Entry, row: Row, log: Sheet, day_starts: TimeOfDay) -
 pub fn parse(text: Str, day_starts: TimeOfDay) -> List<Entry> {
   // Unless the whole log is refused, each row becomes one entry. None is skipped.
   claim if succeeds {
-    sheet.parse(text) returns read
+    sheet.parse(text, layout) returns read
       and result.size == read.rows.size
       and every i in 0..result.size { is_entry_of(result[i], read.rows[i], read, day_starts) }
   }
 
-  log = sheet.parse(text)
+  log = sheet.parse(text, layout)
   time_column = log.column("time")
   credit_column = log.column("credit")
   title_column = log.columns.find_where(column => column == "title")

@@ -1,5 +1,6 @@
 // Reads the CSV files that a spreadsheet or a playout system exports, with columns found by name.
 import csv
+import system
 import unicode
 
 // Something in an input file that its author has to mend.
@@ -9,21 +10,27 @@ pub data Mistake { line: Size, message: Text }
 pub data Row { line: Size, cells: List<Text>, multiline_cells: List<Text> = [] }
 pub data Sheet { columns: List<Text>, rows: List<Row> }
 
+// The headings that a kind of file has, in lower case.
+pub data Layout { needed: List<Text> }
+
 pub const stray_quote_message =
   "a quoted cell seems to run into the next row, so check this row for a stray quote"
 
+const separators: List<csv.Separator> = [',', ';', '\t', '|']
 const leniency = csv.Leniency { quotes: :allow_bare, trim_around_quotes: true }
 
 // Headings are put in lower case, cells are trimmed, and rows that hold nothing are left out.
-pub fn parse(text: Str) -> Sheet {
+pub fn parse(text: Str, layout: Layout) -> Sheet {
+  spec chosen = separator_of(text, layout)
+
   claim if succeeds {
-    read_table(as_strict_csv(text), separator_of(text)) returns raw
+    read_table(as_strict_csv(text, chosen), chosen) returns raw
       and result.columns == raw.columns
       and result.rows == raw.rows.filter(row => not is_blank(row)).map(row => trimmed(row))
   }
 
-  strict = as_strict_csv(text)
-  separator = separator_of(text)
+  separator = separator_of(text, layout)
+  strict = as_strict_csv(text, separator)
   raw = read_table(strict, separator) catch e {
     fail Mistake { line: e.line, message: explain(e.kind) }
   }
@@ -54,13 +61,42 @@ pub spec fn Sheet.cell(self, row: Row, name: Str) -> Text? {
 pub fn Row.mistake(self, message: Str) -> Mistake { Mistake { line: @line, message } }
 
 // Only the headings say what the separator is, since names are full of commas and semicolons.
-fn separator_of(text: Str) -> csv.Separator {
-  (headings, _) = unicode.trim(with_plain_lines(text)).cut('\n')
-  csv.guess_separator(headings)
+fn separator_of(text: Str, layout: Layout) -> csv.Separator {
+  plain = with_plain_lines(text)
+  fitting = separators.filter(separator => {
+    headings = headings_of(plain, separator) else return false
+    layout.needed.all(name => headings.cells.any(cell => column_name(cell) == name))
+  })
+
+  if fitting is [only] { return only }
+
+  (first_line, _) = unicode.trim(plain).cut('\n')
+  csv.guess_separator(first_line)
 }
 
-fn as_strict_csv(text: Str) -> Text {
-  with_blank_lines_emptied(csv.repair(with_plain_lines(text), separator_of(text), leniency))
+// Reads no further than the headings. Returns none if, with this separator, there are none or their
+// quotes are wrong.
+fn headings_of(plain: Str, separator: csv.Separator) -> Row? {
+  options = csv.Options { separator, leniency, max_row_bytes: system.no_limit }
+  var reader = csv.line_reader_with(options)
+  for line in plain.split('\n') {
+    match reader.add_line(line) {
+      :row => {
+        row = Row { line: reader.line, cells: reader.row }
+        if not is_blank(row) { return row }
+      }
+      :need_input => {}
+      :invalid(_) => return none
+    }
+  }
+
+  none
+}
+
+fn column_name(heading: Str) -> Text { unicode.trim(heading).lower_ascii() }
+
+fn as_strict_csv(text: Str, separator: csv.Separator) -> Text {
+  with_blank_lines_emptied(csv.repair(with_plain_lines(text), separator, leniency))
 }
 
 // The reader skips an empty line, but takes one of spaces for a row that's too short. In strict
@@ -92,7 +128,7 @@ fn read_table(text: Str, separator: csv.Separator) -> Sheet {
 
   var reader = csv.named_reader(text, separator), rows = List<Row>()
   proof csv.table_splits_at_first_record(reader.names, csv.without_bom(text, true), separator)
-  reader.rename_columns(name => unicode.trim(name).lower_ascii())
+  reader.rename_columns(heading => column_name(heading))
   spec body = records[min(1, records.size)..]
   while reader.next() {
     invariant not reader.is_exact() and reader.separator_byte() == separator

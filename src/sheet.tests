@@ -1,37 +1,55 @@
+fn sheet_of(text: Str) -> Sheet { parse(text, Layout { needed: ["a"] }) }
+
 test "commas, semicolons, tabs and bars can each separate the cells" {
   separator = each(",", ";", "\t", "|")
-  expect parse("\u{feff} Time{separator}CREDIT\r\n08:00{separator} Ana \r\n")
+  expect sheet_of("\u{feff} Time{separator}CREDIT\r\n08:00{separator} Ana \r\n")
     == Sheet { columns: ["time", "credit"], rows: [Row { line: 2, cells: ["08:00", "Ana"] }] }
 }
 
 test "quotes protect a comma, and a quote inside a cell is just text" {
-  expect parse("a,b\n12\" Mix, \"Earth, Wind & Fire\"\n").rows[0].cells
+  expect sheet_of("a,b\n12\" Mix, \"Earth, Wind & Fire\"\n").rows[0].cells
     == ["12\" Mix", "Earth, Wind & Fire"]
 }
 
 test "a cell that begins with a quote is refused, unless it's quoted as a whole" {
-  expect parse("a,b\n1,\"Weird Al\" Yankovic\n") fails Mistake { line: 2, .. }
-  expect parse("a,b\n1,\"\"\"Weird Al\"\" Yankovic\"\n").rows[0].cells
+  expect sheet_of("a,b\n1,\"Weird Al\" Yankovic\n") fails Mistake { line: 2, .. }
+  expect sheet_of("a,b\n1,\"\"\"Weird Al\"\" Yankovic\"\n").rows[0].cells
     == ["1", "\"Weird Al\" Yankovic"]
 }
 
 test "a semicolon in a name isn't taken for the separator" {
-  expect parse("artist\nA;B\nC;D\n").rows.map(row => row.cells[0]) == ["A;B", "C;D"]
+  expect sheet_of("artist\nA;B\nC;D\n").rows.map(row => row.cells[0]) == ["A;B", "C;D"]
+}
+
+test "the separator is guessed if several give the headings that are needed, or none does" {
+  expect sheet_of("a;b;c,a\n").columns == ["a", "b", "c,a"]
+  expect sheet_of("a;b,c,a\n").columns == ["a;b", "c", "a"]
+  expect sheet_of("b;c;d,e\n").columns == ["b", "c", "d,e"]
+  expect sheet_of("b;c,d,e\n").columns == ["b;c", "d", "e"]
+}
+
+test "a separator has to give every heading that's needed" {
+  expect parse("a;b;c,a,x,y,z\n", Layout { needed: ["a", "b"] }).columns == ["a", "b", "c,a,x,y,z"]
+}
+
+test "headings that have swallowed a row are refused, with any separator" {
+  text = "a;b;\"c\n1;2;3\"\n".replace(";", each(",", ";", "\t", "|"))
+  expect sheet_of(text) fails Mistake { line: 1, message: stray_quote_message }
 }
 
 test "empty rows are left out, but still count as lines" {
-  expect parse("a,b\n\n,\n1,2\n").rows == [Row { line: 4, cells: ["1", "2"] }]
+  expect sheet_of("a,b\n\n,\n1,2\n").rows == [Row { line: 4, cells: ["1", "2"] }]
 }
 
 test "a damaged row is refused with its line" {
-  expect parse("a,b\n1,2\n{each("1", "1,2,3", "1,\"2")}\n") fails Mistake { line: 3, .. }
+  expect sheet_of("a,b\n1,2\n{each("1", "1,2,3", "1,\"2")}\n") fails Mistake { line: 3, .. }
 }
 
 test "a column is found by its name" {
-  sheet = parse("a,b\n")
+  sheet = sheet_of("a,b\n")
   expect sheet.column("b") == 1
   expect sheet.column("c") fails Mistake { line: 1, .. }
-  expect parse("").column("a") fails Mistake { line: 1, .. }
+  expect sheet_of("").column("a") fails Mistake { line: 1, .. }
 }
 
 // How a cell may be typed by someone who isn't thinking of CSV.
@@ -59,7 +77,7 @@ test "whatever its stray quotes, a file is refused or has no two lines in one ro
     text.add("{typed.join(separator)}\n")
   }
 
-  read = parse(text) catch Mistake(_) { return }
+  read = sheet_of(text) catch Mistake(_) { return }
   for cells in [read.columns] + read.rows.map(row => row.cells) {
     has_line = List.filled_by(grid.size, line => cells.any(cell => cell.contains("<{line}>")))
     expect has_line.count(has => has) <= 1
@@ -67,15 +85,15 @@ test "whatever its stray quotes, a file is refused or has no two lines in one ro
 }
 
 test "a heading or a cell can have a line break, if just one of its row's lines could be a row" {
-  read = parse("a,b,\"c\nd\"\n1,\"2\n2\",3\n1,2,\"3, 3\n3, 3\"\n")
+  read = sheet_of("a,b,\"c\nd\"\n1,\"2\n2\",3\n1,2,\"3, 3\n3, 3\"\n")
   expect read.columns == ["a", "b", "c\nd"]
   expect read.rows.map(row => row.cells) == [["1", "2\n2", "3"], ["1", "2", "3, 3\n3, 3"]]
-  expect parse("a\n\"1\n\"\n").rows.map(row => row.cells) == [["1"]]
+  expect sheet_of("a\n\"1\n\"\n").rows.map(row => row.cells) == [["1"]]
 }
 
 test "a separator in a quoted heading, or headings that took in every row, hide no merged row" {
-  expect parse("a,\"b, c\"\n1,\"2\n3,4\"\n") fails Mistake { line: 2, .. }
-  expect parse("a,b,\"c\n1\",2,3\n") fails Mistake { line: 1, .. }
+  expect sheet_of("a,\"b, c\"\n1,\"2\n3,4\"\n") fails Mistake { line: 2, .. }
+  expect sheet_of("a,b,\"c\n1\",2,3\n") fails Mistake { line: 1, .. }
 }
 
 table LineEnd | text: Str {
@@ -94,7 +112,7 @@ test "any mix of line ends gives the same rows, on the same lines" (
   text = "{each("", "\u{feff}")}{above?.text else ""}{headings}{after_headings.text}"
     + ends.map(end => "{typed}{end.text}").join("")
   first_line = if above is none { 2 } else { 3 }
-  expect parse(text).rows
+  expect sheet_of(text).rows
     == List.filled_by(ends.size, at => Row { line: first_line + at, cells: cells.map(c => copy c) })
 }
 
@@ -119,7 +137,7 @@ test "blank lines change only the line numbers, wherever they are, and stay if t
     + "1{mark}12\" Mix{mark}3\n{lines_of(between)}"
     + "4{mark}5{mark}\"{cell.replace("\"", "\"\"")}6\"\n{last.text}"
 
-  read = parse(text)
+  read = sheet_of(text)
   expect read.columns == ["a", "b", "c"]
   expect read.rows.map(row => row.cells) == [["1", "12\" Mix", "3"], ["4", "5", "{cell}6"]]
   expect read.rows.map(row => row.line) == [above.size + 2, above.size + between.size + 3]
