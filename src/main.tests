@@ -802,6 +802,18 @@ test "a catalog's separator is found as a log's is" with scenarios {
   expect_report(log, "", anas_breach(2), listing)
 }
 
+test "blank rows above the headings are left out, and still count as lines" with scenarios {
+  rows = "time,credit\n08:00,Ana\n08:10,Ana\n"
+  expect_report(",\n{rows}", "", anas_breach(3), ana_and_kol)
+  expect_report(",\n\n{rows}", "", anas_breach(4), ";;\nartist;window\nAna;90\n")
+}
+
+test "a refusal of the headings names their own line" with scenarios {
+  above = each("\n\n", ";;;\n\n", "\"\"\n \n", "\"\n\";\n")
+  stderr = "credit-splitter: log.csv: line 3: the first row needs a column named \"credit\"\n"
+  expect_report("{above}time;artist\n08:00;Ana\n", "", CommandResult { exit_code: 2, stderr })
+}
+
 test "however the two files are exported, the report only differs in its line numbers" (
   of_catalog: Export,
   of_log: Export,
