@@ -1,3 +1,5 @@
+import ./exports { Export }
+
 fn windows(text: Str) -> List<Text> {
   parse(text, Window { length: 90m }).artists.map(artist => "{artist.name}={artist.window}")
 }
@@ -159,5 +161,27 @@ test "a catalog is refused just when a slow model says, and at the same line" (r
     expect members(text) fails Mistake { line: at + 2, .. }
   } else {
     expect members(text).size == Set.of(rows.map(row => row.name)).size
+  }
+}
+
+test "however a catalog is exported, a refusal names the line that's wrong" (export: Export) {
+  expect windows(export.write([["artist", "window"]])) fails Mistake {
+    line: export.heading_line(),
+    message: "no artists follow the headings",
+  }
+
+  expect windows(export.write([["artist", "widnow"], ["Ana", "45"]])) fails Mistake {
+    line: export.heading_line(),
+    ..,
+  }
+
+  expect windows(export.write([["artist", "window"], ["Ana", "soon"]])) fails Mistake {
+    line: export.first_line(),
+    ..,
+  }
+
+  expect windows(export.write([["artist", "window"], ["Ana", "45", "extra"]])) fails Mistake {
+    line: export.first_line(),
+    ..,
   }
 }

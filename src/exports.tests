@@ -24,23 +24,37 @@ table Unused | heading: Str                              | cell: Str {
   quotes     | "7\" or 12\""                             | "12\""
 }
 
-// Each of `unused` is put in at its position, counted round the row.
+table Blank | cell: Str {
+  empty     | ""
+  spaces    | " \u{a0}"
+  two_lines | "\n"
+}
+
+// `above` has the rows above the headings. Each of `unused` is put in at its position, counted
+// round the row.
 pub data Export {
   separator: Separator,
   spacing: Spacing,
   quotes_every_cell: Bool,
+  above: List<List<Blank>>,
   unused: List<(Unused, u8)>,
   has_two_line_heading: Bool,
 }
 
 // Returns the line that the first row below the headings is on.
 pub fn Export.first_line(self) -> Int {
-  if @has_two_line_heading { 3 } else { 2 }
+  @heading_line() + if @has_two_line_heading { 2 } else { 1 }
+}
+
+pub fn Export.heading_line(self) -> Int { @blank_rows().count("\n") + 1 }
+
+fn Export.blank_rows(self) -> Text {
+  @above.map(row => @line_of(row.map(blank => copy blank.cell))).join("")
 }
 
 // The first of `rows` has the headings.
 pub fn Export.write(self, rows: [List<Text>]) -> Text {
-  var text = ""
+  var text = @blank_rows()
   for at, row in rows {
     var cells = copy row
     for number, (column, position) in @unused {
