@@ -19,7 +19,8 @@
 8. One spelling never stands for two artists.
 9. A row whose credit holds none of the `--ignore` texts is never ignored. So without that option,
    every row is a play.
-10. A file's separator changes nothing in the report.
+10. A file's separator and any blank rows above its headings change nothing in the report but line
+    numbers.
 
 ## Other rules
 - Of two names that overlap, the longer wins wherever it starts, and then the earlier. So "Ana Ruiz
@@ -63,11 +64,14 @@
   Empty rows are left out, and a play may have an empty credit.
 - A line of only spaces, of any kind, or tabs is an empty row, even above the headings. Later lines
   keep their numbers. Inside a quoted cell, it's part of that cell.
+- Above the headings, a row whose cells are all blank is left out, however many it has. Its cells go
+  by the file's separator, so `,` isn't blank in a file of semicolons. Below them, it needs one cell
+  for each column. A refusal of the headings gives their own line.
 - Lines can end with LF, CR LF or CR, in any mix.
 - A cell that only begins with a quoted part, as `"Weird Al" Yankovic` does, gets its file refused.
 - A quoted cell can have line breaks, unless it looks as if stray quotes have swallowed a row. So a
   file is refused if two lines of one row, or of the headings, each have as many separators as the
-  file's first line. A log is also refused if such a cell has a time that stands alone between
+  headings' first line. A log is also refused if such a cell has a time that stands alone between
   separators or line breaks.
 - A log that mixes times with and without a date, or with and without a UTC offset, is refused. A
   `date` column doesn't make up for the times that lack one.

@@ -19,7 +19,7 @@ Build it with `stet release -o out/credit-splitter`. Then:
     "Ana Ruis" (line 6)
       maybe Ana Ruiz
 
-Both files are CSV in UTF-8, with headings in the first row.
+Both files are CSV in UTF-8, with headings in the first row that isn't blank.
 - **The catalog** has the columns `artist`, `window` and, if you like, `aliases` and `members`. It
   can leave out `window` if it has no column but those. A window is a number of minutes, or a length
   such as `1h30m`.

@@ -3,7 +3,7 @@ part proofs/catalog
 
 import unicode
 import ./groups
-import ./sheet { Mistake, Row, Sheet }
+import ./sheet { Row, Sheet }
 import ./window { Window }
 import ./words
 
@@ -163,9 +163,7 @@ pub fn parse(text: Str, default_window: Window) -> Catalog {
   }
 
   // With no artists, every log would pass.
-  if by_key.is_empty() {
-    fail Mistake { line: 1, message: "no artists follow the headings" }
-  }
+  if by_key.is_empty() { fail listing.mistake("no artists follow the headings") }
 
   prove are_row_artists(row_artists, listing, by_key.values())
   owners = read_spellings(listing, row_artists, by_key)

@@ -1,4 +1,5 @@
 import ./exports { Export }
+import ./sheet { Mistake }
 
 fn windows(text: Str) -> List<Text> {
   parse(text, Window { length: 90m }).artists.map(artist => "{artist.name}={artist.window}")

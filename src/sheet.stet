@@ -8,7 +8,7 @@ pub data Mistake { line: Size, message: Text }
 
 // `multiline_cells` repeats the cells that had a line break before they were trimmed.
 pub data Row { line: Size, cells: List<Text>, multiline_cells: List<Text> = [] }
-pub data Sheet { columns: List<Text>, rows: List<Row> }
+pub data Sheet { heading_line: Size, columns: List<Text>, rows: List<Row> }
 
 // The headings that a kind of file has, in lower case.
 pub data Layout { needed: List<Text> }
@@ -19,29 +19,32 @@ pub const stray_quote_message =
 const separators: List<csv.Separator> = [',', ';', '\t', '|']
 const leniency = csv.Leniency { quotes: :allow_bare, trim_around_quotes: true }
 
-// Headings are put in lower case, cells are trimmed, and rows that hold nothing are left out.
+// The headings are the first row that holds anything, and are put in lower case. Cells are trimmed,
+// and rows that hold nothing are left out.
 pub fn parse(text: Str, layout: Layout) -> Sheet {
   spec chosen = separator_of(text, layout)
 
   claim if succeeds {
     read_table(as_strict_csv(text, chosen), chosen) returns raw
-      and result.columns == raw.columns
-      and result.rows == raw.rows.filter(row => not is_blank(row)).map(row => trimmed(row))
+      and if raw.find_where(row => not is_blank(row)) is some(top) {
+        result.columns == column_names(raw[top])
+          and result.rows
+            == raw[top + 1..].filter(row => not is_blank(row)).map(row => trimmed(row))
+      } else {
+        result.columns.is_empty() and result.rows.is_empty()
+      }
   }
 
   separator = separator_of(text, layout)
-  strict = as_strict_csv(text, separator)
-  raw = read_table(strict, separator) catch e {
-    fail Mistake { line: e.line, message: explain(e.kind) }
-  }
-
-  if first_merged_line(strict, separator) is some(line) {
-    fail Mistake { line, message: stray_quote_message }
-  }
+  raw = read_table(as_strict_csv(text, separator), separator)
+  top = raw.find_where(row => not is_blank(row))
+    else return Sheet { heading_line: 1, columns: [], rows: [] }
+  if first_merged_row(raw[top..], separator) is some(row) { fail row.mistake(stray_quote_message) }
 
   Sheet {
-    columns: raw.columns,
-    rows: raw.rows.filter(row => not is_blank(row)).map(row => trimmed(row)),
+    heading_line: raw[top].line,
+    columns: column_names(raw[top]),
+    rows: raw[top + 1..].filter(row => not is_blank(row)).map(row => trimmed(row)),
   }
 }
 
@@ -50,7 +53,7 @@ pub fn Sheet.column(self, name: Str) -> Size {
   claim if succeeds { @columns.find_where(column => column == name) == result }
 
   @columns.find_where(column => column == name)
-    else fail Mistake { line: 1, message: "the first row needs a column named \"{name}\"" }
+    else fail @mistake("the first row needs a column named \"{name}\"")
 }
 
 // What the row has under this heading.
@@ -58,19 +61,23 @@ pub spec fn Sheet.cell(self, row: Row, name: Str) -> Text? {
   row.cells.get(try @columns.find_where(column => column == name))
 }
 
+pub fn Sheet.mistake(self, message: Str) -> Mistake { Mistake { line: @heading_line, message } }
+
 pub fn Row.mistake(self, message: Str) -> Mistake { Mistake { line: @line, message } }
 
 // Only the headings say what the separator is, since names are full of commas and semicolons.
 fn separator_of(text: Str, layout: Layout) -> csv.Separator {
   plain = with_plain_lines(text)
-  fitting = separators.filter(separator => {
-    headings = headings_of(plain, separator) else return false
-    layout.needed.all(name => headings.cells.any(cell => column_name(cell) == name))
+  readings = separators.filter_map(separator => (separator, try headings_of(plain, separator)))
+  fitting = readings.filter(((_, headings)) => {
+    layout.needed.all(name => column_names(headings).has(name))
   })
 
-  if fitting is [only] { return only }
+  if fitting is [(only, _)] { return only }
 
-  (first_line, _) = unicode.trim(plain).cut('\n')
+  // This skips the rows that are blank with any separator. Other blank rows show which it is.
+  top = readings.map(((_, headings)) => headings.line).min() else 1
+  (first_line, _) = unicode.trim(plain.split('\n').list()[top - 1..].join("\n")).cut('\n')
   csv.guess_separator(first_line)
 }
 
@@ -93,7 +100,9 @@ fn headings_of(plain: Str, separator: csv.Separator) -> Row? {
   none
 }
 
-fn column_name(heading: Str) -> Text { unicode.trim(heading).lower_ascii() }
+fn column_names(headings: Row) -> List<Text> {
+  headings.cells.map(heading => unicode.trim(heading).lower_ascii())
+}
 
 fn as_strict_csv(text: Str, separator: csv.Separator) -> Text {
   with_blank_lines_emptied(csv.repair(with_plain_lines(text), separator, leniency))
@@ -117,44 +126,54 @@ fn with_plain_lines(text: Str) -> Text {
   text.trim_prefix("\u{feff}").replace("\r\r\n", "\n").replace("\r\n", "\n").replace("\r", "\n")
 }
 
-// Returns the rows as they're written, including those whose cells are all blank.
-fn read_table(text: Str, separator: csv.Separator) -> Sheet {
+// Returns the rows as they're written, including the headings and those whose cells are all blank.
+fn read_table(text: Str, separator: csv.Separator) -> List<Row> {
   spec records = csv.table_of(csv.without_bom(text, true), separator)
 
-  // Each record below the headings becomes one row, with the same cells.
-  claim if succeeds {
-    csv.has_same_cells(result.rows.map(row => row.cells), records[min(1, records.size)..])
-  }
+  // Each record becomes one row, with the same cells.
+  claim if succeeds { csv.has_same_cells(result.map(row => row.cells), records) }
 
-  var reader = csv.named_reader(text, separator), rows = List<Row>()
-  proof csv.table_splits_at_first_record(reader.names, csv.without_bom(text, true), separator)
-  reader.rename_columns(heading => column_name(heading))
-  spec body = records[min(1, records.size)..]
-  while reader.next() {
+  var reader = csv.reader(text, separator), rows = List<Row>(), width: Size? = none
+  while reader.next() catch e { fail Mistake { line: e.line, message: explain(e.kind) } } {
     invariant not reader.is_exact() and reader.separator_byte() == separator
-    invariant rows.size <= body.size
-      and csv.table_of(reader.remaining(), separator) == body[rows.size..]
-    invariant csv.has_same_cells(rows.map(row => row.cells), body[..rows.size])
+    invariant rows.size <= records.size
+      and csv.table_of(reader.remaining(), separator) == records[rows.size..]
+    invariant csv.has_same_cells(rows.map(row => row.cells), records[..rows.size])
 
-    rows.push(Row { line: reader.line, cells: reader.row })
+    row = Row { line: reader.line, cells: reader.row }
+    if width is some(needed) {
+      if row.cells.size != needed { fail row.mistake(explain(:wrong_cell_count)) }
+    } else if not is_blank(row) {
+      check_headings(row)
+      width = row.cells.size
+      reader.max_cells = row.cells.size
+    }
+
+    rows.push(row)
   }
 
-  Sheet { columns: reader.names, rows }
+  rows
+}
+
+fn check_headings(headings: Row) {
+  names = column_names(headings).filter(name => not name.is_empty())
+  if Set.of(names).size < names.size { fail headings.mistake(explain(:duplicate_column)) }
 }
 
 // Two stray quotes, as in `"Heroes` and a later `Mix 12"`, make one valid cell of all that's
-// between them. This finds a record in which more than one line has enough separators to be a row.
-fn first_merged_line(text: Str, separator: csv.Separator) -> Size? {
+// between them. This finds a row in which more than one line has enough separators to be a row.
+// The first of `rows` has the headings.
+fn first_merged_row(rows: [Row], separator: csv.Separator) -> read Row? {
   mark = "{Char(separator)}"
-  var reader = csv.reader(text, separator), per_row: Int? = none
-  while reader.next() catch _ { panic("the table has been read already") } {
-    record = reader.row.join(mark)
+  var per_row: Int? = none
+  for row in rows {
+    record = row.cells.join(mark)
     counts = record.lines().filter(line => not line.is_blank()).map(line => line.count(mark))
 
     // Headings that have merged with a row may have too many cells, but their first line won't.
-    needed = per_row else min(reader.row.size - 1, counts.first() else 0)
+    needed = per_row else min(row.cells.size - 1, counts.first() else 0)
     per_row = needed
-    if counts.count(count => count >= needed) > 1 { return reader.line }
+    if counts.count(count => count >= needed) > 1 { return row }
   }
 
   none
@@ -178,7 +197,7 @@ fn trimmed(row: Row) -> Row {
 }
 
 fn explain(kind: csv.ErrorKind) -> Text {
-  if kind is :wrong_cell_count {
+  if kind is :wrong_cell_count | :too_many_cells {
     return "this row needs one cell for each column (a cell with a comma goes in double quotes)"
   }
 

@@ -2,8 +2,11 @@ fn sheet_of(text: Str) -> Sheet { parse(text, Layout { needed: ["a"] }) }
 
 test "commas, semicolons, tabs and bars can each separate the cells" {
   separator = each(",", ";", "\t", "|")
-  expect sheet_of("\u{feff} Time{separator}CREDIT\r\n08:00{separator} Ana \r\n")
-    == Sheet { columns: ["time", "credit"], rows: [Row { line: 2, cells: ["08:00", "Ana"] }] }
+  expect sheet_of("\u{feff} Time{separator}CREDIT\r\n08:00{separator} Ana \r\n") == Sheet {
+    heading_line: 1,
+    columns: ["time", "credit"],
+    rows: [Row { line: 2, cells: ["08:00", "Ana"] }],
+  }
 }
 
 test "quotes protect a comma, and a quote inside a cell is just text" {
@@ -39,6 +42,26 @@ test "headings that have swallowed a row are refused, with any separator" {
 
 test "empty rows are left out, but still count as lines" {
   expect sheet_of("a,b\n\n,\n1,2\n").rows == [Row { line: 4, cells: ["1", "2"] }]
+}
+
+test "a blank row may have any number of cells, but only above the headings" {
+  expect sheet_of(",,,\n\"\"\na,b\n1,2\n").rows == [Row { line: 4, cells: ["1", "2"] }]
+  expect sheet_of("a,b\n,,,\n1,2\n") fails Mistake { line: 2, .. }
+  expect sheet_of(",\n,,\n") == sheet_of("")
+}
+
+test "tabs can have spaces and quoted cells after them, even under a blank row of two lines" {
+  text = "{each("", "\"\n\"\n")}a\t \"b\tc\"\t d\n1\t \"2\t3\"\t 4\n"
+  expect sheet_of(text).rows.map(row => row.cells) == [["1", "2\t3", "4"]]
+}
+
+test "a blank row above the headings neither hides a merged row nor makes one up" {
+  expect sheet_of(",,,,,\na,b\n1,\"2\n3,4\"\n") fails Mistake {
+    line: 3,
+    message: stray_quote_message,
+  }
+
+  expect sheet_of(",\na,b,c\n1,2,\"3\n3, 3\"\n").rows.size == 1
 }
 
 test "a damaged row is refused with its line" {
