@@ -814,6 +814,19 @@ test "a refusal of the headings names their own line" with scenarios {
   expect_report("{above}time;artist\n08:00;Ana\n", "", CommandResult { exit_code: 2, stderr })
 }
 
+test "columns that aren't used may share a heading, or have none" with scenarios {
+  headings = each("time,credit,Notes,Notes", "time, credit, , ", "time,credit,artist,ARTIST")
+  log = "{headings}\n08:00,Ana,a,b\n08:10,Ana,a,b\n"
+  listing = each("artist, window, , \nAna,90,a,b\n", "artist,window,title,title\nAna,90,a,b\n")
+  expect_report(log, "", anas_breach(2), listing)
+}
+
+test "a repeated heading that's used stops the check, and is named" with scenarios {
+  log = "time,credit,title,Title\n08:00,Ana,Fuego,Noche\n"
+  stderr = "credit-splitter: log.csv: line 1: more than one column is named \"title\"\n"
+  expect_report(log, "", CommandResult { exit_code: 2, stderr }, ana_and_kol)
+}
+
 test "however the two files are exported, the report only differs in its line numbers" (
   of_catalog: Export,
   of_log: Export,
