@@ -165,6 +165,32 @@ test "a catalog is refused just when a slow model says, and at the same line" (r
   }
 }
 
+// The tab also gives a column named artist, and then wins the guess.
+test "a catalog is refused, and not misread, if the wrong one of two separators is guessed" {
+  expect windows("window,\tartist\n45,\tAna\n") fails Mistake {
+    line: 1,
+    message: "the first row needs a column named \"window\"",
+  }
+}
+
+test "however a catalog is exported, it's refused if it repeats a heading that it uses" (
+  export: Export,
+) {
+  name = each("artist", "window", "aliases", "members")
+  headings: List<Text> = ["Artist", "window", name.upper_ascii(), "aliases", "members"]
+  expect windows(export.write([headings, ["Ana", "", "", "", ""]])) fails Mistake {
+    line: export.heading_line(),
+    message: "more than one column is named \"{name}\"",
+  }
+}
+
+test "a catalog with any unused column needs a window column, even if that has no heading" {
+  expect windows("artist,{each("notes,notes", ",", " , ")}\nAna,a,b\n") fails Mistake {
+    line: 1,
+    message: "the first row needs a column named \"window\"",
+  }
+}
+
 test "however a catalog is exported, a refusal names the line that's wrong" (export: Export) {
   expect windows(export.write([["artist", "window"]])) fails Mistake {
     line: export.heading_line(),

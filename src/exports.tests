@@ -17,6 +17,8 @@ table Spacing | text: Str {
 // A column that neither file uses.
 table Unused | heading: Str                              | cell: Str {
   plain      | "Notes"                                   | "x"
+  same_again | "NOTES"                                   | "y"
+  unnamed    | ""                                        | "z"
   commas     | "Composer, lyricist, arranger, publisher" | "a, b"
   semicolons | "Intro;outro;hook;fade;ramp;cue"          | "1;2"
   tabs       | "a\tb\tc\td\te\tf"                        | "a\tb"
@@ -57,10 +59,10 @@ pub fn Export.write(self, rows: [List<Text>]) -> Text {
   var text = @blank_rows()
   for at, row in rows {
     var cells = copy row
-    for number, (column, position) in @unused {
+    for (column, position) in @unused {
       cells.insert(
         Int(position) % (cells.size + 1),
-        if at == 0 { "{column.heading} {number}" } else { column.cell },
+        if at == 0 { column.heading } else { column.cell },
       )
     }
 

@@ -1,3 +1,4 @@
+import ./exports { Export }
 import ./sheet { Mistake }
 
 fn log_of(times: [Str], day_starts: Str = "00:00") -> List<Entry> {
@@ -22,6 +23,18 @@ test "an entry has its line, time, credit and title, and other columns are ignor
     },
   ]
   expect parse("time,artist\n", midnight) fails Mistake { line: 1, .. }
+}
+
+test "however a log is exported, it's refused if it repeats a heading that it uses" (
+  export: Export,
+) {
+  name = each("time", "credit", "date", "title")
+  headings: List<Text> = ["Time", "credit", "date", "title", name.upper_ascii()]
+  log = export.write([headings, ["8:00", "Ana", "", "", ""]])
+  expect parse(log, TimeOfDay.from_ms_since_midnight(0)) fails Mistake {
+    line: export.heading_line(),
+    message: "more than one column is named \"{name}\"",
+  }
 }
 
 test "times can have seconds, a date, or a UTC offset" {
