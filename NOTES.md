@@ -19,8 +19,8 @@
 8. One spelling never stands for two artists.
 9. A row whose credit holds none of the `--ignore` texts is never ignored. So without that option,
    every row is a play.
-10. A file's separator and any blank rows above its headings change nothing in the report but line
-    numbers.
+10. A file's separator, its unused columns and any blank rows above its headings change nothing in
+    the report but line numbers.
 
 ## Other rules
 - Of two names that overlap, the longer wins wherever it starts, and then the earlier. So "Ana Ruiz
@@ -60,8 +60,8 @@
 - An `--ignore` text needs a letter or digit, of any script, as it's written. So `™` is refused.
   One whose only letters are dropped like accents, as the Arabic tatweel is, is compared without them,
   and fits no row if nothing is left.
-- Headings can be in any case, and other columns are ignored.
-  Empty rows are left out, and a play may have an empty credit.
+- A log's `date` heading can't be repeated, even if the times have dates of their own.
+- Empty rows are left out, and a play may have an empty credit.
 - A line of only spaces, of any kind, or tabs is an empty row, even above the headings. Later lines
   keep their numbers. Inside a quoted cell, it's part of that cell.
 - Above the headings, a row whose cells are all blank is left out, however many it has. Its cells go

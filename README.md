@@ -27,6 +27,9 @@ Both files are CSV in UTF-8, with headings in the first row that isn't blank.
   Times are like `14:05`, `14:05:30`, `2027-01-07 14:05` or `2027-01-07T14:05:00-05:00`. On a night
   when the clocks change, use the last of those forms.
 
+Headings can be in any case. Any other heading is ignored, and such columns may share a heading or have
+none. A file that repeats one of its own headings from the list above is refused.
+
 Cells can be separated by commas, semicolons, tabs or bars. If just one of the four gives the headings
 the columns that the file needs (`time` and `credit`, or `artist`), that's the separator. If several
 do, or none, it's guessed from the first line of the headings, as the one that splits it into the most

@@ -6,7 +6,7 @@ import ./sheet { Row, Sheet }
 // with other entries of the same log, since it may have a made-up date or time zone.
 pub data Entry { line: Size, time: Text, start: Moment, credit: Text, title: Text }
 
-const layout = sheet.Layout { needed: ["time", "credit"] }
+const layout = sheet.Layout { needed: ["time", "credit"], optional: ["date", "title"] }
 
 // Times can only be compared if they're written in the same style.
 table Style | description: Str {

@@ -10,8 +10,9 @@ pub data Mistake { line: Size, message: Text }
 pub data Row { line: Size, cells: List<Text>, multiline_cells: List<Text> = [] }
 pub data Sheet { heading_line: Size, columns: List<Text>, rows: List<Row> }
 
-// The headings that a kind of file has, in lower case.
-pub data Layout { needed: List<Text> }
+// The headings that a kind of file uses, in lower case. Any others are ignored, and may be
+// repeated.
+pub data Layout { needed: List<Text>, optional: List<Text> = [] }
 
 pub const stray_quote_message =
   "a quoted cell seems to run into the next row, so check this row for a stray quote"
@@ -25,7 +26,7 @@ pub fn parse(text: Str, layout: Layout) -> Sheet {
   spec chosen = separator_of(text, layout)
 
   claim if succeeds {
-    read_table(as_strict_csv(text, chosen), chosen) returns raw
+    read_table(as_strict_csv(text, chosen), chosen, layout) returns raw
       and if raw.find_where(row => not is_blank(row)) is some(top) {
         result.columns == column_names(raw[top])
           and result.rows
@@ -36,7 +37,7 @@ pub fn parse(text: Str, layout: Layout) -> Sheet {
   }
 
   separator = separator_of(text, layout)
-  raw = read_table(as_strict_csv(text, separator), separator)
+  raw = read_table(as_strict_csv(text, separator), separator, layout)
   top = raw.find_where(row => not is_blank(row))
     else return Sheet { heading_line: 1, columns: [], rows: [] }
   if first_merged_row(raw[top..], separator) is some(row) { fail row.mistake(stray_quote_message) }
@@ -127,7 +128,7 @@ fn with_plain_lines(text: Str) -> Text {
 }
 
 // Returns the rows as they're written, including the headings and those whose cells are all blank.
-fn read_table(text: Str, separator: csv.Separator) -> List<Row> {
+fn read_table(text: Str, separator: csv.Separator, layout: Layout) -> List<Row> {
   spec records = csv.table_of(csv.without_bom(text, true), separator)
 
   // Each record becomes one row, with the same cells.
@@ -144,7 +145,7 @@ fn read_table(text: Str, separator: csv.Separator) -> List<Row> {
     if width is some(needed) {
       if row.cells.size != needed { fail row.mistake(explain(:wrong_cell_count)) }
     } else if not is_blank(row) {
-      check_headings(row)
+      check_headings(row, layout)
       width = row.cells.size
       reader.max_cells = row.cells.size
     }
@@ -155,9 +156,13 @@ fn read_table(text: Str, separator: csv.Separator) -> List<Row> {
   rows
 }
 
-fn check_headings(headings: Row) {
-  names = column_names(headings).filter(name => not name.is_empty())
-  if Set.of(names).size < names.size { fail headings.mistake(explain(:duplicate_column)) }
+fn check_headings(headings: Row, layout: Layout) {
+  names = column_names(headings)
+  for used in layout.needed + layout.optional {
+    if names.count(name => name == used) > 1 {
+      fail headings.mistake("more than one column is named \"{used}\"")
+    }
+  }
 }
 
 // Two stray quotes, as in `"Heroes` and a later `Mix 12"`, make one valid cell of all that's
