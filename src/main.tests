@@ -413,6 +413,22 @@ test "a spelling that belongs to two artists stops the check" with scenarios {
   expect_report("time,credit\n08:00,Kol\n", "", CommandResult { exit_code: 2, stderr }, listing)
 }
 
+test "a catalog with a column headed member stops the check" with scenarios {
+  listing = "artist,window,member\nGenesis,90,Phil Collins\nPhil Collins,90,\n"
+  log = "time,credit\n08:00,Genesis\n08:10,Phil Collins\n"
+  stderr =
+    "credit-splitter: catalog.csv: line 1: use the heading \"members\" in place of \"member\"\n"
+  expect_report(log, "", CommandResult { exit_code: 2, stderr }, listing)
+}
+
+test "a catalog with a column headed alias stops the check" with scenarios {
+  listing = each("artist,Alias\nAna Ruiz,Anita\n", "artist,window,alias\nAna Ruiz,90,Anita\n")
+  log = "time,credit\n08:00,Anita\n08:10,Ana Ruiz\n"
+  stderr =
+    "credit-splitter: catalog.csv: line 1: use the heading \"aliases\" in place of \"alias\"\n"
+  expect_report(log, "", CommandResult { exit_code: 2, stderr }, listing)
+}
+
 test "a member that isn't in the catalog stops the check" with scenarios {
   listing = """
     artist,window,members
