@@ -212,3 +212,44 @@ test "however a catalog is exported, a refusal names the line that's wrong" (exp
     ..,
   }
 }
+
+// What else a catalog may have, good or bad: its other headings, and their cells in the first row.
+table Rest       | headings: [Str]                  | cells: [Str] {
+  with_window    | ["artist", "window"]             | ["Duo", "90"]
+  without_window | ["artist"]                       | ["Duo"]
+  with_plurals   | ["artist", "members", "aliases"] | ["Duo", "", ""]
+  repeated       | ["artist", "artist"]             | ["Duo", "Duo"]
+  short_row      | ["artist", "window"]             | ["Duo"]
+}
+
+test "a list under a singular heading is never lost: the catalog is refused, and told the plural" (
+  export: Export,
+  rest: Rest,
+  capitals: [Bool; 6],
+) {
+  (singular, plural) = each(("member", "members"), ("alias", "aliases"))
+  typed = List.filled_by(singular.size, at => {
+    letter = singular[at..at + 1]
+    if capitals[at] { letter.upper_ascii() } else { copy letter }
+  })
+
+  listing = export.write([
+    rest.headings.map(heading => copy heading) + [typed.join("")],
+    rest.cells.map(cell => copy cell) + ["Ana"],
+  ])
+  message = "use the heading \"{plural}\" in place of \"{singular}\""
+  expect windows(listing) fails Mistake { line: export.heading_line(), message }
+}
+
+test "a catalog with both singular headings is told both plurals, even if it has no artist" {
+  message = `use the heading "aliases" in place of "alias", and "members" in place of "member"`
+  expect windows("{each("artist", "name")},member,alias\nAna,,\n") fails Mistake {
+    line: 1,
+    message,
+  }
+}
+
+test "no other spelling of a heading is guessed at" {
+  heading = each("membres", "member of", "band member", "aliass", "aka")
+  expect spellings("artist,window,{heading}\nAna,90,Kol\n") == ["ana=Ana"]
+}

@@ -22,6 +22,7 @@ test "an entry has its line, time, credit and title, and other columns are ignor
       title: "Hola",
     },
   ]
+  expect parse("time,credit,member,alias\n8:05,Ana,a,b\n", midnight).size == 1
   expect parse("time,artist\n", midnight) fails Mistake { line: 1, .. }
 }
 
