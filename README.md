@@ -28,7 +28,9 @@ Both files are CSV in UTF-8, with headings in the first row that isn't blank.
   when the clocks change, use the last of those forms.
 
 Headings can be in any case. Any other heading is ignored, and such columns may share a heading or have
-none. A file that repeats one of its own headings from the list above is refused.
+none. But a catalog with a column headed `member` or `alias` is refused, so that its lists aren't lost.
+No other spelling is guessed at. A file that repeats one of its own headings, from the list above, is
+refused too.
 
 Cells can be separated by commas, semicolons, tabs or bars. If just one of the four gives the headings
 the columns that the file needs (`time` and `credit`, or `artist`), that's the separator. If several

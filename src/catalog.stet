@@ -20,7 +20,12 @@ pub type Catalog {
   pub readonly members: List<List<Size>>,
 } where keys.size == owners.size and members.size == artists.size
 
-const layout = sheet.Layout { needed: ["artist"], optional: ["window", "aliases", "members"] }
+const layout = sheet.Layout {
+  needed: ["artist"],
+  optional: ["window", "aliases", "members"],
+  mistaken: [("alias", "aliases"), ("member", "members")],
+}
+
 const headings_without_window: List<Text> = ["artist", "aliases", "members"]
 
 // Whether the row has this key's name, and gives it this window.

@@ -11,8 +11,8 @@ pub data Row { line: Size, cells: List<Text>, multiline_cells: List<Text> = [] }
 pub data Sheet { heading_line: Size, columns: List<Text>, rows: List<Row> }
 
 // The headings that a kind of file uses, in lower case. Any others are ignored, and may be
-// repeated.
-pub data Layout { needed: List<Text>, optional: List<Text> = [] }
+// repeated. But each of `mistaken` has one that's refused, and then the one to use in its place.
+pub data Layout { needed: List<Text>, optional: List<Text> = [], mistaken: List<(Text, Text)> = [] }
 
 pub const stray_quote_message =
   "a quoted cell seems to run into the next row, so check this row for a stray quote"
@@ -158,6 +158,13 @@ fn read_table(text: Str, separator: csv.Separator, layout: Layout) -> List<Row> 
 
 fn check_headings(headings: Row, layout: Layout) {
   names = column_names(headings)
+  advice = layout.mistaken
+    .filter(((wrong, _)) => names.has(wrong))
+    .map(((wrong, right)) => "\"{right}\" in place of \"{wrong}\"")
+  if not advice.is_empty() {
+    fail headings.mistake("use the heading {advice.join(", and ")}")
+  }
+
   for used in layout.needed + layout.optional {
     if names.count(name => name == used) > 1 {
       fail headings.mistake("more than one column is named \"{used}\"")
