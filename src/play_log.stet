@@ -61,6 +61,7 @@ pub fn parse(text: Str, day_starts: TimeOfDay) -> List<Entry> {
   var entries = List<Entry>(), earlier_style: Style? = none
   for at, row in log.rows {
     invariant entries.size == at
+    invariant every i in 0..at { is_entry_of(entries[i], log.rows[i], log, day_starts) }
 
     prefix = date_prefix(row, date_column)
     if row.multiline_cells.any(cell => holds_another_row(cell, prefix, day_starts)) {
