@@ -48,3 +48,4 @@ expect_exit 0 "$PROGRAM" --help
 expect_text out usage
 expect_text out 'aliases and members'
 expect_text out '--ignore TEXT'
+expect_text out 'and no artist'
