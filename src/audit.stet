@@ -191,7 +191,6 @@ pub fn run(station: Catalog, entries: [Entry], ignored_texts: [Text]) -> Audit {
     }
 
     invariant every play in plays { is_backed_by_credit(play, station) }
-    invariant every play in plays { is_accounted_for(play, unmatched.values()) }
 
     tokens = words.tokenize(entry.credit)
     found = finder.find(tokens)

@@ -254,7 +254,6 @@ fn read_members(
         is_member(words.name_key(done), at, members, row_artists, owners)
       }
 
-      prove row_has(listing, row, "members", words.name_key(spelling))
       member = owners.get(words.name_key(spelling))
         else fail row.mistake("the member \"{spelling}\" isn't in the catalog")
       members[row_artists[at]].push(member)

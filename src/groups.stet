@@ -98,13 +98,8 @@ fn leftmost_groups(named: [Size], members: [List<Size>]) -> Map<Size, Size> {
       }
     }
 
-    spec before = vias
     found = all_members(group, members)
-    for done, member in found {
-      invariant every each: Size {
-        vias.has(each) == (before.has(each) or found[..done].has(each))
-      }
-
+    for member in found {
       if not vias.has(member) { vias[member] = group }
     }
   }

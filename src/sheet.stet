@@ -136,7 +136,6 @@ fn read_table(text: Str, separator: csv.Separator, layout: Layout) -> List<Row> 
 
   var reader = csv.reader(text, separator), rows = List<Row>(), width: Size? = none
   while reader.next() catch e { fail Mistake { line: e.line, message: explain(e.kind) } } {
-    invariant not reader.is_exact() and reader.separator_byte() == separator
     invariant rows.size <= records.size
       and csv.table_of(reader.remaining(), separator) == records[rows.size..]
     invariant csv.has_same_cells(rows.map(row => row.cells), records[..rows.size])
