@@ -1,5 +1,16 @@
 # Notes
 
+## Open questions
+- Should a line break be allowed in an earlier heading? `time;credit;"Cart` / `number"` is read, but
+  `time;"Cart` / `number";credit` is refused for a stray quote, with any separator. That goes against
+  rule 10, but the refusals for stray quotes were asked to stay, and they protect rule 6.
+- If several separators give the needed columns, should the guess prefer one that also gives `window`?
+  The catalog `window,artist` with a tab after its comma fits both, the tab is guessed, and it's
+  refused. That follows the rule in README.md.
+- Should ß count as one character in a name's length? It counts as the two of "ss", so "Weiß Ana Lopez"
+  credits Weiß Ana over Ana Lopez. That goes against rule 3, but mending it would change the answer for
+  files that are read today.
+
 ## Rules that must always hold
 1. The names that are matched in one credit never overlap, so a name that lies inside a longer
    matched name isn't counted again.
@@ -61,7 +72,8 @@
   One whose only letters are dropped like accents, as the Arabic tatweel is, is compared without them,
   and fits no row if nothing is left.
 - A log's `date` heading can't be repeated, even if the times have dates of their own.
-- Empty rows are left out, and a play may have an empty credit.
+- Empty rows are left out, and a play may have an empty credit. A row that only has something in an
+  unused column isn't empty, so it's refused for its missing time or artist.
 - A line of only spaces, of any kind, or tabs is an empty row, even above the headings. Later lines
   keep their numbers. Inside a quoted cell, it's part of that cell.
 - Above the headings, a row whose cells are all blank is left out, however many it has. Its cells go

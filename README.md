@@ -27,10 +27,9 @@ Both files are CSV in UTF-8, with headings in the first row that isn't blank.
   Times are like `14:05`, `14:05:30`, `2027-01-07 14:05` or `2027-01-07T14:05:00-05:00`. On a night
   when the clocks change, use the last of those forms.
 
-Headings can be in any case. Any other heading is ignored, and such columns may share a heading or have
-none. But a catalog with a column headed `member` or `alias` is refused, so that its lists aren't lost.
-No other spelling is guessed at. A file that repeats one of its own headings, from the list above, is
-refused too.
+These headings can be in any case, and a file that repeats one of its own is refused. So is a catalog
+with a column headed `member` or `alias`, whose lists would otherwise be lost. Any other heading is
+ignored, even a misspelled one, and such columns may share a heading or have none.
 
 Cells can be separated by commas, semicolons, tabs or bars. If just one of the four gives the headings
 the columns that the file needs (`time` and `credit`, or `artist`), that's the separator. If several
@@ -126,10 +125,10 @@ tested, and that the rules below take on trust:
 
 | Step | Proved | Only tested |
 |-|-|-|
-| The log | No row is skipped, unless all its cells are blank. Each keeps its own time, credit and title. Its date is joined to its time exactly when the `date` cells differ and no time has a date of its own. | Which logs are refused, and the warning about midnight. |
-| The catalog | It has each row's artist, with that row's window or else the default, and nobody else. An artist has just the aliases and members that their rows list. No spelling stands for two artists. | Which catalogs are refused, such as one with a group that's its own member, and at which line. |
+| The log | Its headings are the first row that isn't blank. No later row is skipped, unless all its cells are blank. Each keeps its own time, credit and title. Its date is joined to its time exactly when the `date` cells differ and no time has a date of its own. | Which logs are refused, and the warning about midnight. |
+| The catalog | It has each row's artist, with that row's window or else the default, and nobody else. An artist has just the aliases and members that their rows list. No spelling stands for two artists. | Which catalogs are refused, such as one with a column headed `member` or a group that's its own member, and at which line. |
 | Words | A name or a credit is cut into whole words and single marks, never inside a word. None is lost, except an accent with no letter. | |
-| Names | The names and aliases that count in a credit start and end on word boundaries. They never overlap, so a name inside a longer one isn't counted again. A name that was found only loses to an overlapping one that has more characters, or as many and starts no later. Spaces aren't counted. | |
+| Names | The names and aliases that count in a credit start and end on word boundaries. They never overlap, so a name inside a longer one isn't counted again. A name that was found only loses to an overlapping one that has more characters, or as many and starts no later. Spaces aren't counted, and a name is measured as it's compared, so ß counts as two. | |
 | Ignored rows | Each row of the log is counted once, either as a play or as ignored. A row is only ignored if its credit holds one of the texts as whole words, so none is without `--ignore`. A row in which a name or an alias was found is never ignored. Any other row in which a text was found always is. | Which texts are refused, and that the list of breaches is the same with and without `--ignore`. |
 | Plays | A play counts for the artists that were matched in its credit and for their members at every depth, once each, and for nobody else. A member who wasn't matched is "via" a matched group that has them. | The order of a play's artists, and that the "via" group is the credit's leftmost. |
 | Breaches | A breach is found exactly when two plays count for the same artist and start closer together than that artist's window. Each pair is found once, with every such artist. | |
@@ -142,6 +141,7 @@ on that check to rule out a false match.
 
 The tests compare the program with slow, plain models on generated input. Those cover matching names,
 counting typos, the members of groups, which aliases and members are refused, the breaches, and the
-whole report and its exit code, with and without `--ignore`. Scripts run 100,000 names against 40,000
-plays and 5,000 texts against 80,000 rows, try 100,000 groups inside one another, and write the report
-to a full disk.
+whole report and its exit code, with and without `--ignore`. Others draw a file's separator, spacing,
+quotes, unused columns and blank top rows, and check that only its line numbers change. Scripts run
+100,000 names against 40,000 plays and 5,000 texts against 80,000 rows, try 100,000 groups inside one
+another and 100,000 unused columns, and write the report to a full disk.
