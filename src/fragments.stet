@@ -145,7 +145,8 @@ fn Side.beyond(self, role: Role) -> Side {
   }
 }
 
-// An x has to be right beside both names, unlike those of "Lil Nas X & X Ambassadors".
+// Only inner marks can stand between an x and its names. So it cuts "The X-Ecutioners", and neither
+// of those in "Lil Nas X & X Ambassadors" does.
 fn can_join(word: Token, side: Side) -> Bool {
   if word.key == "x" { side is :name } else { side is not :no_name }
 }
