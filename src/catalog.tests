@@ -253,3 +253,22 @@ test "no other spelling of a heading is guessed at" {
   heading = each("membres", "member of", "band member", "aliass", "aka")
   expect spellings("artist,window,{heading}\nAna,90,Kol\n") == ["ana=Ana"]
 }
+
+// Each catalog has the fault that it's refused for, and one that would be named next.
+test "a catalog with several faults is refused for them in a fixed order" {
+  (listing, line, start) = each(
+    ("name,genre\n", 1, "the first row needs a column named \"artist\""),
+    ("artist,genre\n\"Ana,x\nKol\",y\n", 2, "a quoted cell"),
+    ("artist,genre\n", 1, "the first row needs a column named \"window\""),
+    ("artist,window\n,soon\n", 2, "the artist's name"),
+    ("artist,window,aliases\nAna,,\nKol,,Ana\nZoe,soon,\n", 4, "the window"),
+    ("artist,aliases,members\nAna,,Zoe\nKol,Ana,\n", 3, "\"Ana\" can't stand for both"),
+    ("artist,members\nDuo,Duo\nAna,Zoe\n", 3, "the member"),
+  )
+  _ = windows(listing) catch mistake {
+    expect (mistake.line, mistake.message.first_bytes(start.size)) == (line, start)
+    return
+  }
+
+  panic("the catalog was read")
+}

@@ -78,6 +78,11 @@ test "an x cuts only if a name follows it" {
   expect fragments_of("Zoe x And Also") == ["Zoe"]
 }
 
+test "an x cuts across a period, an ellipsis, a dash, a colon or a quote" {
+  mark = each(".", "…", "-", ":", "\"")
+  expect fragments_of(each("Zoe X{mark}Max", "Zoe{mark}X Max")) == ["Zoe", "Max"]
+}
+
 test "a name that looks like a joining word is listed, even if it isn't the credit's first" {
   expect fragments_of(each("Ana Ruiz feat. Versus", "Ana Ruiz vs. Versus & DJ Kol")) == ["Versus"]
   expect fragments_of("Ana Ruiz (feat. With Confidence)") == ["With Confidence"]

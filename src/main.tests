@@ -74,6 +74,27 @@ test "--window sets the default window" with scenarios {
   expect_report("time,credit\n08:00,Ruiz\n08:45,Ruiz\n", "--window 45", clean)
 }
 
+test "a gap of one second under the window is a breach, and one of just the window isn't"
+    with scenarios {
+  log = """
+    time,credit
+    08:00,Ana Ruiz feat. The Ruiz Brothers vs. DJ Kol
+    08:10,Ruiz
+    08:45,Ana Ruiz
+    08:54:59,RUIZ
+    09:00,The Ruiz Brothers
+    """
+  stdout = """
+    1 separation breach in 5 plays
+
+    44m59s apart: Ruiz (window 45m)
+      08:10  Ruiz (line 3)
+      08:54:59  RUIZ (line 5)
+
+    """
+  expect_report(log, "--window 45", CommandResult { exit_code: 1, stdout })
+}
+
 test "a fragment is listed once, with its lines and suggestions, and causes no breach"
     with scenarios {
   log = """
@@ -129,6 +150,49 @@ test "every suggestion is printed, with the closest first" with scenarios {
 
     """
   expect_report("time,credit\n08:00,Ruis\n", "", CommandResult { stdout })
+}
+
+test "an x cuts a fragment across a dash" with scenarios {
+  stdout = """
+    0 separation breaches in 2 plays
+
+    3 fragments match no catalog name
+
+    "Ruis" (lines 2, 3)
+      maybe Ruiz
+      maybe Ana Ruiz
+      maybe The Ruiz Brothers
+    "The" (line 3)
+      maybe The Ruiz Brothers
+    "Ecutioners" (line 3)
+
+    """
+  log = "time,credit\n08:00,Ruis\n08:10,The X-Ecutioners w/ RUIS\n"
+  expect_report(log, "", CommandResult { stdout })
+}
+
+test "a name is matched and measured as it's compared, so ß counts as two" with scenarios {
+  listing = "artist\nAngelo\nGuns N' Roses\nWeiß Ana\nAna Lopez\n"
+  log = "time,credit\n08:00,D'Angelo\n08:10,Guns N’Roses\n08:20,WEISS ANA LOPEZ\n"
+  stdout = """
+    08:00  D'Angelo (line 2)
+      (no catalog name)
+    08:10  Guns N’Roses (line 3)
+      Guns N' Roses
+    08:20  WEISS ANA LOPEZ (line 4)
+      Weiß Ana
+
+    0 separation breaches in 3 plays
+
+    2 fragments match no catalog name
+
+    "D'Angelo" (line 2)
+      maybe Angelo
+    "LOPEZ" (line 4)
+      maybe Ana Lopez
+
+    """
+  expect_report(log, "--credits", CommandResult { stdout }, listing)
 }
 
 test "--credits shows how each credit was split" with scenarios {
@@ -206,6 +270,20 @@ test "--day-starts finds a breach across midnight" with scenarios {
 
     """
   expect_report(overnight, "--day-starts 06:00", CommandResult { exit_code: 1, stdout })
+}
+
+test "UTC offsets put the plays in order on the night that the clocks go back" with scenarios {
+  log = "\u{feff}time\tcredit\r\n"
+    + "2027-11-07T01:10:00-05:00\tAna\r\n2027-11-07T01:50:00-04:00\tAna\r\n"
+  stdout = """
+    1 separation breach in 2 plays
+
+    20m apart: Ana (window 1h30m)
+      2027-11-07T01:50:00-04:00  Ana (line 3)
+      2027-11-07T01:10:00-05:00  Ana (line 2)
+
+    """
+  expect_report(log, "", CommandResult { exit_code: 1, stdout }, ana_and_kol)
 }
 
 test "plays that a date column puts on different days aren't a breach" with scenarios {
@@ -399,6 +477,13 @@ test "an alias competes by its own length, and is searched for suggestions" with
 
     """
   expect_report(log, "", CommandResult { exit_code: 1, stdout }, listing)
+}
+
+test "a repeated name with another window stops the check" with scenarios {
+  listing = "artist,window\nBeyoncé,90\nAna,30\nBEYONCE,60\n"
+  stderr = "credit-splitter: catalog.csv: "
+    + "line 4: \"Beyoncé\" is already listed, with a window of 1h30m\n"
+  expect_report("time,credit\n08:00,Ana\n", "", CommandResult { exit_code: 2, stderr }, listing)
 }
 
 test "a spelling that belongs to two artists stops the check" with scenarios {
@@ -840,6 +925,24 @@ test "columns that aren't used may share a heading, or have none" with scenarios
 test "a repeated heading that's used stops the check, and is named" with scenarios {
   log = "time,credit,title,Title\n08:00,Ana,Fuego,Noche\n"
   stderr = "credit-splitter: log.csv: line 1: more than one column is named \"title\"\n"
+  expect_report(log, "", CommandResult { exit_code: 2, stderr }, ana_and_kol)
+}
+
+test "what looks like stray quotes stops the check, even in a column that isn't used"
+    with scenarios {
+  log = each(
+    "time|credit|title\n08:00|Ana|\"Heroes\n08:10|Mix 12\"\n",
+    "\n\"Cart\nnumber\",time,credit\n1,08:00,Ana\n2,08:10,Ana\n",
+  )
+  stderr = "credit-splitter: log.csv: line 2: "
+    + "a quoted cell seems to run into the next row, so check this row for a stray quote\n"
+  expect_report(log, "", CommandResult { exit_code: 2, stderr }, ana_and_kol)
+}
+
+test "a short row is named ahead of a missing column" with scenarios {
+  log = "time,artist\n08:00,Ana\n08:10\n"
+  stderr = "credit-splitter: log.csv: line 3: "
+    + "this row needs one cell for each column (a cell with a comma goes in double quotes)\n"
   expect_report(log, "", CommandResult { exit_code: 2, stderr }, ana_and_kol)
 }
 

@@ -194,3 +194,27 @@ test "two plays around a midnight that the log doesn't show are read right, or g
   read_gap = max(entries[0].start - entries[1].start, entries[1].start - entries[0].start)
   expect (suspected_midnight(entries) is none) == (read_gap == 1s * (before + after))
 }
+
+// Each log has the fault that it's refused for, and one that would be named next.
+test "a log with several faults is refused for them in a fixed order" {
+  (log, line, start) = each(
+    ("time,time,\"a\"b\n", 1, "there's text after"),
+    ("title,title,time,time\n8:00\n", 1, "more than one column is named \"time\""),
+    ("time,credit\n8:00,Ana,x,\"a\"b\n", 2, "this row needs one cell"),
+    ("time,credit\n8:00\n8:10,\"Ana\n", 2, "this row needs one cell"),
+    ("time,credit\n8:00,\"Ana\n8:10,Ana\"\n8:20\n", 4, "this row needs one cell"),
+    ("time,artist\n8:00,\"Ana\n8:10,Ana\"\n", 2, "a quoted cell"),
+    ("clock,artist\n", 1, "the first row needs a column named \"time\""),
+    ("time,artist\nnoon,Ana\n", 1, "the first row needs a column named \"credit\""),
+    ("time,credit\nnoon,Ana\n8:00,\"Ana\n8:10,Ana\"\n", 3, "a quoted cell"),
+    ("date,time,credit\nx,8:00,\"Ana\n8:10\"\ny,8:20,Ana\n", 2, "the date"),
+    ("time,credit\nnoon,\"Ana\n8:10\"\n", 2, "a quoted cell"),
+    ("time,credit\nnoon,Ana\n8:00,\"Ana\n8:10\"\n", 2, "the time"),
+  )
+  _ = parse(log, TimeOfDay.from_ms_since_midnight(0)) catch mistake {
+    expect (mistake.line, mistake.message.first_bytes(start.size)) == (line, start)
+    return
+  }
+
+  panic("the log was read")
+}
