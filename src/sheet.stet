@@ -20,33 +20,61 @@ pub const stray_quote_message =
 const separators: List<csv.Separator> = [',', ';', '\t', '|']
 const leniency = csv.Leniency { quotes: :allow_bare, trim_around_quotes: true }
 
+// A file's rows as they're written. If every row is blank, `headings` has no cells.
+data Table { above: List<Row>, headings: Row, below: List<Row> }
+
+// Whether the table has each record as one row, and its headings are the first that isn't blank.
+spec fn Table.is_made_of(self, records: [List<List<u8>>]) -> Bool {
+  (every row in @above { is_blank(row) })
+    and if is_blank(@headings) {
+      @headings.cells.is_empty() and @below.is_empty() and are_rows_of(@above, records)
+    } else {
+      are_rows_of(@above + [@headings] + @below, records)
+    }
+}
+
+spec fn are_rows_of(rows: [Row], records: [List<List<u8>>]) -> Bool {
+  csv.has_same_cells(rows.map(row => row.cells), records)
+}
+
+spec fn unread_records(reader: csv.Reader) -> List<List<List<u8>>> {
+  csv.table_of(reader.remaining(), reader.separator_byte())
+}
+
 // The headings are the first row that holds anything, and are put in lower case. Cells are trimmed,
 // and rows that hold nothing are left out.
 pub fn parse(text: Str, layout: Layout) -> Sheet {
-  spec chosen = separator_of(text, layout)
+  spec chosen = separator_of(with_plain_lines(text), layout)
 
   claim if succeeds {
-    read_table(as_strict_csv(text, chosen), chosen, layout) returns raw
-      and if raw.find_where(row => not is_blank(row)) is some(top) {
-        result.columns == column_names(raw[top])
-          and result.rows
-            == raw[top + 1..].filter(row => not is_blank(row)).map(row => trimmed(row))
-      } else {
-        result.columns.is_empty() and result.rows.is_empty()
-      }
+    checked_table(as_strict_csv(with_plain_lines(text), chosen), chosen, layout) returns raw
+      and result.columns == column_names(raw.headings)
+      and result.rows == raw.below.filter(row => not is_blank(row)).map(row => trimmed(row))
   }
 
-  separator = separator_of(text, layout)
-  raw = read_table(as_strict_csv(text, separator), separator, layout)
-  top = raw.find_where(row => not is_blank(row))
-    else return Sheet { heading_line: 1, columns: [], rows: [] }
-  if first_merged_row(raw[top..], separator) is some(row) { fail row.mistake(stray_quote_message) }
-
+  plain = with_plain_lines(text)
+  separator = separator_of(plain, layout)
+  raw = checked_table(as_strict_csv(plain, separator), separator, layout)
   Sheet {
-    heading_line: raw[top].line,
-    columns: column_names(raw[top]),
-    rows: raw[top + 1..].filter(row => not is_blank(row)).map(row => trimmed(row)),
+    heading_line: raw.headings.line,
+    columns: column_names(raw.headings),
+    rows: raw.below.filter(row => not is_blank(row)).map(row => trimmed(row)),
   }
+}
+
+// Each step can refuse the file, so one with several faults gets the refusal that comes first here.
+fn checked_table(strict: Str, separator: csv.Separator, layout: Layout) -> Table {
+  claim if succeeds {
+    result.is_made_of(csv.table_of(csv.without_bom(strict, true), separator))
+  }
+
+  var reader = csv.reader(strict, separator)
+  (above, headings) = read_to_headings(edit reader)
+  refuse_mistaken_headings(headings, layout)
+  refuse_repeated_headings(headings, layout)
+  below = read_rows(edit reader, width: headings.cells.size)
+  refuse_merged_rows(headings, below, separator)
+  Table { above, headings, below }
 }
 
 pub fn Sheet.column(self, name: Str) -> Size {
@@ -67,24 +95,24 @@ pub fn Sheet.mistake(self, message: Str) -> Mistake { Mistake { line: @heading_l
 pub fn Row.mistake(self, message: Str) -> Mistake { Mistake { line: @line, message } }
 
 // Only the headings say what the separator is, since names are full of commas and semicolons.
-fn separator_of(text: Str, layout: Layout) -> csv.Separator {
-  plain = with_plain_lines(text)
-  readings = separators.filter_map(separator => (separator, try headings_of(plain, separator)))
-  fitting = readings.filter(((_, headings)) => {
+fn separator_of(plain: Str, layout: Layout) -> csv.Separator {
+  trials = separators.filter_map(separator => (separator, try trial_headings(plain, separator)))
+  fitting = trials.filter(((_, headings)) => {
     layout.needed.all(name => column_names(headings).has(name))
   })
 
   if fitting is [(only, _)] { return only }
 
   // This skips the rows that are blank with any separator. Other blank rows show which it is.
-  top = readings.map(((_, headings)) => headings.line).min() else 1
-  (first_line, _) = unicode.trim(plain.split('\n').list()[top - 1..].join("\n")).cut('\n')
+  top = trials.map(((_, headings)) => headings.line).min() else 1
+  (first_line, _) = unicode.trim(from_line(plain, top)).cut('\n')
   csv.guess_separator(first_line)
 }
 
-// Reads no further than the headings. Returns none if, with this separator, there are none or their
-// quotes are wrong.
-fn headings_of(plain: Str, separator: csv.Separator) -> Row? {
+// Returns the headings that this separator would give, or none if there are none or their quotes
+// are wrong. It goes a line at a time, since `read_to_headings` needs the whole file made strict
+// first.
+fn trial_headings(plain: Str, separator: csv.Separator) -> Row? {
   options = csv.Options { separator, leniency, max_row_bytes: system.no_limit }
   var reader = csv.line_reader_with(options)
   for line in plain.split('\n') {
@@ -101,12 +129,20 @@ fn headings_of(plain: Str, separator: csv.Separator) -> Row? {
   none
 }
 
+// Returns the text from the start of this line on. The first line is 1.
+fn from_line(plain: Str, line: Size) -> Str {
+  var start = 0
+  for _ in 1..line { start += plain[start..].find_or_end('\n') + 1 }
+
+  plain[start..]
+}
+
 fn column_names(headings: Row) -> List<Text> {
   headings.cells.map(heading => unicode.trim(heading).lower_ascii())
 }
 
-fn as_strict_csv(text: Str, separator: csv.Separator) -> Text {
-  with_blank_lines_emptied(csv.repair(with_plain_lines(text), separator, leniency))
+fn as_strict_csv(plain: Str, separator: csv.Separator) -> Text {
+  with_blank_lines_emptied(csv.repair(plain, separator, leniency))
 }
 
 // The reader skips an empty line, but takes one of spaces for a row that's too short. In strict
@@ -127,35 +163,65 @@ fn with_plain_lines(text: Str) -> Text {
   text.trim_prefix("\u{feff}").replace("\r\r\n", "\n").replace("\r\n", "\n").replace("\r", "\n")
 }
 
-// Returns the rows as they're written, including the headings and those whose cells are all blank.
-fn read_table(text: Str, separator: csv.Separator, layout: Layout) -> List<Row> {
-  spec records = csv.table_of(csv.without_bom(text, true), separator)
+// Returns the blank rows above the headings, and the headings. Wrong quotes are refused.
+fn read_to_headings(edit reader: csv.Reader) -> (List<Row>, Row) {
+  proved require not reader.is_exact()
+  spec records = unread_records(old reader)
 
-  // Each record becomes one row, with the same cells.
-  claim if succeeds { csv.has_same_cells(result.map(row => row.cells), records) }
+  claim not reader.is_exact()
+  claim if succeeds {
+    every row in result.0 { is_blank(row) }
+  }
 
-  var reader = csv.reader(text, separator), rows = List<Row>(), width: Size? = none
-  while reader.next() catch e { fail Mistake { line: e.line, message: explain(e.kind) } } {
-    invariant rows.size <= records.size
-      and csv.table_of(reader.remaining(), separator) == records[rows.size..]
-    invariant csv.has_same_cells(rows.map(row => row.cells), records[..rows.size])
+  claim if succeeds and is_blank(result.1) {
+    result.1.cells.is_empty() and are_rows_of(result.0, records) and unread_records(reader) == []
+  }
 
-    row = Row { line: reader.line, cells: reader.row }
-    if width is some(needed) {
-      if row.cells.size != needed { fail row.mistake(explain(:wrong_cell_count)) }
-    } else if not is_blank(row) {
-      check_headings(row, layout)
-      width = row.cells.size
-      reader.max_cells = row.cells.size
-    }
+  claim if succeeds and not is_blank(result.1) {
+    result.0.size < records.size
+      and are_rows_of(result.0 + [result.1], records[..result.0.size + 1])
+      and unread_records(reader) == records[result.0.size + 1..]
+  }
 
+  var above = List<Row>()
+  while next_row(edit reader) is some(row) {
+    invariant above.size <= records.size and unread_records(reader) == records[above.size..]
+    invariant are_rows_of(above, records[..above.size])
+
+    if not is_blank(row) { return (above, row) }
+    above.push(row)
+  }
+
+  (above, Row { line: 1, cells: [] })
+}
+
+// Returns the rest of the rows. The first that has wrong quotes, or not `width` cells, is refused.
+fn read_rows(edit reader: csv.Reader, width: Size) -> List<Row> {
+  proved require not reader.is_exact()
+  spec records = unread_records(old reader)
+
+  claim if succeeds { are_rows_of(result, records) }
+
+  // A row is then refused at its first extra cell, whatever the quotes after that.
+  reader.max_cells = width
+  var rows = List<Row>()
+  while next_row(edit reader) is some(row) {
+    invariant rows.size <= records.size and unread_records(reader) == records[rows.size..]
+    invariant are_rows_of(rows, records[..rows.size])
+
+    if row.cells.size != width { fail row.mistake(explain(:wrong_cell_count)) }
     rows.push(row)
   }
 
   rows
 }
 
-fn check_headings(headings: Row, layout: Layout) {
+fn next_row(edit reader: csv.Reader) -> Row? {
+  has_row = reader.next() catch e { fail Mistake { line: e.line, message: explain(e.kind) } }
+  if has_row { Row { line: reader.line, cells: reader.row } } else { none }
+}
+
+fn refuse_mistaken_headings(headings: Row, layout: Layout) {
   names = column_names(headings)
   advice = layout.mistaken
     .filter(((wrong, _)) => names.has(wrong))
@@ -163,7 +229,10 @@ fn check_headings(headings: Row, layout: Layout) {
   if not advice.is_empty() {
     fail headings.mistake("use the heading {advice.join(", and ")}")
   }
+}
 
+fn refuse_repeated_headings(headings: Row, layout: Layout) {
+  names = column_names(headings)
   for used in layout.needed + layout.optional {
     if names.count(name => name == used) > 1 {
       fail headings.mistake("more than one column is named \"{used}\"")
@@ -172,22 +241,25 @@ fn check_headings(headings: Row, layout: Layout) {
 }
 
 // Two stray quotes, as in `"Heroes` and a later `Mix 12"`, make one valid cell of all that's
-// between them. This finds a row in which more than one line has enough separators to be a row.
-// The first of `rows` has the headings.
-fn first_merged_row(rows: [Row], separator: csv.Separator) -> read Row? {
-  mark = "{Char(separator)}"
-  var per_row: Int? = none
-  for row in rows {
-    record = row.cells.join(mark)
-    counts = record.lines().filter(line => not line.is_blank()).map(line => line.count(mark))
-
-    // Headings that have merged with a row may have too many cells, but their first line won't.
-    needed = per_row else min(row.cells.size - 1, counts.first() else 0)
-    per_row = needed
-    if counts.count(count => count >= needed) > 1 { return row }
+// between them. This refuses a row in which more than one line has enough separators to be a row.
+fn refuse_merged_rows(headings: Row, below: [Row], separator: csv.Separator) {
+  // Headings that have merged with a row may have too many cells, but their first line won't.
+  per_row = min(headings.cells.size - 1, separators_by_line(headings, separator).first() else 0)
+  if is_merged(headings, separator, per_row) { fail headings.mistake(stray_quote_message) }
+  for row in below {
+    if is_merged(row, separator, per_row) { fail row.mistake(stray_quote_message) }
   }
+}
 
-  none
+fn is_merged(row: Row, separator: csv.Separator, per_row: Int) -> Bool {
+  separators_by_line(row, separator).count(count => count >= per_row) > 1
+}
+
+// Counts the separators on each of the row's lines that isn't blank, even those inside a cell.
+fn separators_by_line(row: Row, separator: csv.Separator) -> List<Size> {
+  mark = "{Char(separator)}"
+  record = row.cells.join(mark)
+  record.lines().filter(line => not line.is_blank()).map(line => line.count(mark))
 }
 
 fn is_blank(row: Row) -> Bool {
