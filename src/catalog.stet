@@ -144,7 +144,7 @@ pub fn parse(text: Str, default_window: Window) -> Catalog {
 
     invariant row_artists.size == at and every done in 0..at {
       row_artists[done] < by_key.size
-        and words.name_key(listing.rows[done].cells[name_column])
+        and words.name_key(listing.rows[done].text_at(name_column))
           == by_key.key_at(row_artists[done])
     }
 
@@ -154,7 +154,7 @@ pub fn parse(text: Str, default_window: Window) -> Catalog {
         and any source in listing.rows { listing.cell(source, "artist") == artist.name }
     }
 
-    name = row.cells[name_column]
+    name = row.text_at(name_column)
     key = words.name_key(name)
     if key.is_empty() { fail row.mistake("the artist's name is missing") }
 
@@ -266,13 +266,14 @@ fn read_members(
 // Returns the list that the row has under this heading, if there's such a column.
 fn entries(listing: Sheet, row: Row, heading: Str) -> List<Text> {
   column = listing.columns.find_where(each => each == heading) else return []
-  row.cells[column].split(';')
+  row.text_at(column)
+    .split(';')
     .map(entry => copy unicode.trim(entry))
     .filter(entry => words.has_anything_visible(entry))
 }
 
 fn own_window(row: Row, column: Size?) -> Window? {
-  cell = row.cells[try column]
+  cell = row.text_at(try column)
   if cell.is_empty() { return none }
   Window.read(cell) else fail row.mistake("the window \"{cell}\" {window.hint}")
 }

@@ -64,13 +64,11 @@ pub fn parse(text: Str, day_starts: TimeOfDay) -> List<Entry> {
     invariant every i in 0..at { is_entry_of(entries[i], log.rows[i], log, day_starts) }
 
     prefix = date_prefix(row, date_column)
-    if row.multiline_cells.any(cell => holds_another_row(cell, prefix, day_starts)) {
-      fail row.mistake(sheet.stray_quote_message)
-    }
+    row.refuse_swallowed_row(piece => is_a_time(piece, prefix, day_starts))
 
-    written = prefix + row.cells[time_column]
+    written = prefix + row.text_at(time_column)
     (style, start) = parse_start(written, day_starts) else fail row.mistake(
-      "the time \"{row.cells[time_column]}\" must be like 14:05, 14:05:30 or 2027-01-07 14:05"
+      "the time \"{row.text_at(time_column)}\" must be like 14:05, 14:05:30 or 2027-01-07 14:05"
     )
     if earlier_style is some(earlier) and earlier != style {
       fail row.mistake(
@@ -79,12 +77,12 @@ pub fn parse(text: Str, day_starts: TimeOfDay) -> List<Entry> {
     }
 
     earlier_style = style
-    title = if title_column is some(column) { row.cells[column] } else { "" }
+    title = if title_column is some(column) { row.text_at(column) } else { "" }
     entries.push(Entry {
       line: row.line,
       time: written,
       start,
-      credit: row.cells[credit_column],
+      credit: row.text_at(credit_column),
       title,
     })
   }
@@ -96,15 +94,15 @@ pub fn parse(text: Str, day_starts: TimeOfDay) -> List<Entry> {
 // then only label the broadcast day, which may run past midnight.
 fn column_of_separate_dates(log: Sheet, time_column: Size) -> Size? {
   column = try log.columns.find_where(name => name == "date")
-  has_own_dates = log.rows.any(row => date_of(row.cells[time_column]) is not none)
-  is_label = log.rows.all(row => row.cells[column] == log.rows[0].cells[column])
+  has_own_dates = log.rows.any(row => date_of(row.text_at(time_column)) is not none)
+  is_label = log.rows.all(row => row.text_at(column) == log.rows[0].text_at(column))
   if has_own_dates or is_label { none } else { column }
 }
 
 // Returns what goes before the row's time: its date and a space, or nothing.
 fn date_prefix(row: Row, date_column: Size?) -> Text {
   column = date_column else return ""
-  date = row.cells[column]
+  date = row.text_at(column)
   if Date.parse(date) is none {
     fail row.mistake("the date \"{date}\" must be a real date like 2027-01-07")
   }
@@ -129,15 +127,9 @@ pub fn suspected_midnight(entries: [Entry]) -> Entry? {
   none
 }
 
-const cell_ends = ascii_set(",;\t|\n")
-
-// The sheet only notices a row that stray quotes have swallowed if it has all its cells. A shorter
-// one still leaves its time in the cell. If that has a UTC offset, it's only a time after `prefix`.
-fn holds_another_row(cell: Str, prefix: Str, day_starts: TimeOfDay) -> Bool {
-  cell.split_in(cell_ends).any(piece => {
-    parse_start(piece.trim(), day_starts) is not none
-      or parse_start("{prefix}{piece.trim()}", day_starts) is not none
-  })
+// A time with a UTC offset and no date is only a time after `prefix`.
+fn is_a_time(text: Str, prefix: Str, day_starts: TimeOfDay) -> Bool {
+  parse_start(text, day_starts) is not none or parse_start("{prefix}{text}", day_starts) is not none
 }
 
 fn parse_start(text: Str, day_starts: TimeOfDay) -> (Style, Moment)? {

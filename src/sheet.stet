@@ -1,4 +1,6 @@
 // Reads the CSV files that a spreadsheet or a playout system exports, with columns found by name.
+part stray_quotes
+
 import csv
 import system
 import unicode
@@ -6,16 +8,13 @@ import unicode
 // Something in an input file that its author has to mend.
 pub data Mistake { line: Size, message: Text }
 
-// `multiline_cells` repeats the cells that had a line break before they were trimmed.
-pub data Row { line: Size, cells: List<Text>, multiline_cells: List<Text> = [] }
+// The cells are as they're written, since even a line break at a cell's end can show a stray quote.
+pub type Row { pub readonly line: Size, cells: List<Text> }
 pub data Sheet { heading_line: Size, columns: List<Text>, rows: List<Row> }
 
 // The headings that a kind of file uses, in lower case. Any others are ignored, and may be
 // repeated. But each of `mistaken` has one that's refused, and then the one to use in its place.
 pub data Layout { needed: List<Text>, optional: List<Text> = [], mistaken: List<(Text, Text)> = [] }
-
-pub const stray_quote_message =
-  "a quoted cell seems to run into the next row, so check this row for a stray quote"
 
 const separators: List<csv.Separator> = [',', ';', '\t', '|']
 const leniency = csv.Leniency { quotes: :allow_bare, trim_around_quotes: true }
@@ -41,15 +40,15 @@ spec fn unread_records(reader: csv.Reader) -> List<List<List<u8>>> {
   csv.table_of(reader.remaining(), reader.separator_byte())
 }
 
-// The headings are the first row that holds anything, and are put in lower case. Cells are trimmed,
-// and rows that hold nothing are left out.
+// The headings are the first row that holds anything, and are put in lower case. Rows that hold
+// nothing are left out.
 pub fn parse(text: Str, layout: Layout) -> Sheet {
   spec chosen = separator_of(with_plain_lines(text), layout)
 
   claim if succeeds {
     checked_table(as_strict_csv(with_plain_lines(text), chosen), chosen, layout) returns raw
       and result.columns == column_names(raw.headings)
-      and result.rows == raw.below.filter(row => not is_blank(row)).map(row => trimmed(row))
+      and result.rows == raw.below.filter(row => not is_blank(row))
   }
 
   plain = with_plain_lines(text)
@@ -58,7 +57,7 @@ pub fn parse(text: Str, layout: Layout) -> Sheet {
   Sheet {
     heading_line: raw.headings.line,
     columns: column_names(raw.headings),
-    rows: raw.below.filter(row => not is_blank(row)).map(row => trimmed(row)),
+    rows: raw.below.filter(row => not is_blank(row)),
   }
 }
 
@@ -86,9 +85,11 @@ pub fn Sheet.column(self, name: Str) -> Size {
 }
 
 // What the row has under this heading.
-pub spec fn Sheet.cell(self, row: Row, name: Str) -> Text? {
-  row.cells.get(try @columns.find_where(column => column == name))
+pub spec fn Sheet.cell(self, row: Row, name: Str) -> Str? {
+  unicode.trim(try row.cells.get(try @columns.find_where(column => column == name)))
 }
+
+pub fn Row.text_at(self, position: Size) -> Str { unicode.trim(@cells[position]) }
 
 pub fn Sheet.mistake(self, message: Str) -> Mistake { Mistake { line: @heading_line, message } }
 
@@ -240,43 +241,10 @@ fn refuse_repeated_headings(headings: Row, layout: Layout) {
   }
 }
 
-// Two stray quotes, as in `"Heroes` and a later `Mix 12"`, make one valid cell of all that's
-// between them. This refuses a row in which more than one line has enough separators to be a row.
-fn refuse_merged_rows(headings: Row, below: [Row], separator: csv.Separator) {
-  // Headings that have merged with a row may have too many cells, but their first line won't.
-  per_row = min(headings.cells.size - 1, separators_by_line(headings, separator).first() else 0)
-  if is_merged(headings, separator, per_row) { fail headings.mistake(stray_quote_message) }
-  for row in below {
-    if is_merged(row, separator, per_row) { fail row.mistake(stray_quote_message) }
-  }
-}
-
-fn is_merged(row: Row, separator: csv.Separator, per_row: Int) -> Bool {
-  separators_by_line(row, separator).count(count => count >= per_row) > 1
-}
-
-// Counts the separators on each of the row's lines that isn't blank, even those inside a cell.
-fn separators_by_line(row: Row, separator: csv.Separator) -> List<Size> {
-  mark = "{Char(separator)}"
-  record = row.cells.join(mark)
-  record.lines().filter(line => not line.is_blank()).map(line => line.count(mark))
-}
-
 fn is_blank(row: Row) -> Bool {
   claim result == every cell in row.cells { unicode.trim(cell) == "" }
 
   row.cells.all(cell => unicode.trim(cell).is_empty())
-}
-
-fn trimmed(row: Row) -> Row {
-  claim result.line == row.line and result.cells.size == row.cells.size
-  claim every i in 0..row.cells.size { result.cells[i] == unicode.trim(row.cells[i]) }
-
-  Row {
-    line: row.line,
-    cells: row.cells.map(cell => copy unicode.trim(cell)),
-    multiline_cells: row.cells.filter(cell => cell.has('\n')),
-  }
 }
 
 fn explain(kind: csv.ErrorKind) -> Text {

@@ -1,27 +1,27 @@
 fn sheet_of(text: Str) -> Sheet { parse(text, Layout { needed: ["a"] }) }
 
+fn Row.texts(self) -> List<Text> { List.filled_by(@cells.size, at => copy @text_at(at)) }
+
 test "commas, semicolons, tabs and bars can each separate the cells" {
   separator = each(",", ";", "\t", "|")
-  expect sheet_of("\u{feff} Time{separator}CREDIT\r\n08:00{separator} Ana \r\n") == Sheet {
-    heading_line: 1,
-    columns: ["time", "credit"],
-    rows: [Row { line: 2, cells: ["08:00", "Ana"] }],
-  }
+  read = sheet_of("\u{feff} Time{separator}CREDIT\r\n08:00{separator} Ana \r\n")
+  expect read.heading_line == 1 and read.columns == ["time", "credit"]
+  expect read.rows.map(row => (row.line, row.texts())) == [(2, ["08:00", "Ana"])]
 }
 
 test "quotes protect a comma, and a quote inside a cell is just text" {
-  expect sheet_of("a,b\n12\" Mix, \"Earth, Wind & Fire\"\n").rows[0].cells
+  expect sheet_of("a,b\n12\" Mix, \"Earth, Wind & Fire\"\n").rows[0].texts()
     == ["12\" Mix", "Earth, Wind & Fire"]
 }
 
 test "a cell that begins with a quote is refused, unless it's quoted as a whole" {
   expect sheet_of("a,b\n1,\"Weird Al\" Yankovic\n") fails Mistake { line: 2, .. }
-  expect sheet_of("a,b\n1,\"\"\"Weird Al\"\" Yankovic\"\n").rows[0].cells
+  expect sheet_of("a,b\n1,\"\"\"Weird Al\"\" Yankovic\"\n").rows[0].texts()
     == ["1", "\"Weird Al\" Yankovic"]
 }
 
 test "a semicolon in a name isn't taken for the separator" {
-  expect sheet_of("artist\nA;B\nC;D\n").rows.map(row => row.cells[0]) == ["A;B", "C;D"]
+  expect sheet_of("artist\nA;B\nC;D\n").rows.map(row => row.texts()[0]) == ["A;B", "C;D"]
 }
 
 test "the separator is guessed if several give the headings that are needed, or none does" {
@@ -52,7 +52,7 @@ test "a blank row may have any number of cells, but only above the headings" {
 
 test "tabs can have spaces and quoted cells after them, even under a blank row of two lines" {
   text = "{each("", "\"\n\"\n")}a\t \"b\tc\"\t d\n1\t \"2\t3\"\t 4\n"
-  expect sheet_of(text).rows.map(row => row.cells) == [["1", "2\t3", "4"]]
+  expect sheet_of(text).rows.map(row => row.texts()) == [["1", "2\t3", "4"]]
 }
 
 test "a blank row above the headings neither hides a merged row nor makes one up" {
@@ -101,7 +101,7 @@ test "whatever its stray quotes, a file is refused or has no two lines in one ro
   }
 
   read = sheet_of(text) catch Mistake(_) { return }
-  for cells in [read.columns] + read.rows.map(row => row.cells) {
+  for cells in [read.columns] + read.rows.map(row => row.texts()) {
     has_line = List.filled_by(grid.size, line => cells.any(cell => cell.contains("<{line}>")))
     expect has_line.count(has => has) <= 1
   }
@@ -110,8 +110,8 @@ test "whatever its stray quotes, a file is refused or has no two lines in one ro
 test "a heading or a cell can have a line break, if just one of its row's lines could be a row" {
   read = sheet_of("a,b,\"c\nd\"\n1,\"2\n2\",3\n1,2,\"3, 3\n3, 3\"\n")
   expect read.columns == ["a", "b", "c\nd"]
-  expect read.rows.map(row => row.cells) == [["1", "2\n2", "3"], ["1", "2", "3, 3\n3, 3"]]
-  expect sheet_of("a\n\"1\n\"\n").rows.map(row => row.cells) == [["1"]]
+  expect read.rows.map(row => row.texts()) == [["1", "2\n2", "3"], ["1", "2", "3, 3\n3, 3"]]
+  expect sheet_of("a\n\"1\n\"\n").rows.map(row => row.texts()) == [["1"]]
 }
 
 test "a separator in a quoted heading, or headings that took in every row, hide no merged row" {
@@ -162,6 +162,6 @@ test "blank lines change only the line numbers, wherever they are, and stay if t
 
   read = sheet_of(text)
   expect read.columns == ["a", "b", "c"]
-  expect read.rows.map(row => row.cells) == [["1", "12\" Mix", "3"], ["4", "5", "{cell}6"]]
+  expect read.rows.map(row => row.texts()) == [["1", "12\" Mix", "3"], ["4", "5", "{cell}6"]]
   expect read.rows.map(row => row.line) == [above.size + 2, above.size + between.size + 3]
 }
