@@ -3,7 +3,7 @@ part proofs/catalog
 
 import unicode
 import ./groups
-import ./sheet { Row, Sheet }
+import ./sheet { Column, Row, Sheet }
 import ./window { Window }
 import ./words
 
@@ -20,13 +20,11 @@ pub type Catalog {
   pub readonly members: List<List<Size>>,
 } where keys.size == owners.size and members.size == artists.size
 
-const layout = sheet.Layout {
-  needed: ["artist"],
-  optional: ["window", "aliases", "members"],
-  mistaken: [("alias", "aliases"), ("member", "members")],
-}
-
-const headings_without_window: List<Text> = ["artist", "aliases", "members"]
+const artist_column = Column { heading: "artist", presence: :needed }
+const window_column = Column { heading: "window", presence: :needed_beside_unused }
+const aliases_column = Column { heading: "aliases", mistaken: "alias" }
+const members_column = Column { heading: "members", mistaken: "member" }
+const columns: List<Column> = [artist_column, window_column, aliases_column, members_column]
 
 // Whether the row has this key's name, and gives it this window.
 spec fn lists(listing: Sheet, row: Row, key: Text, length: Window, default_window: Window) -> Bool {
@@ -44,7 +42,8 @@ spec fn is_row_of(listing: Sheet, row: Row, artist: Artist) -> Bool {
 }
 
 spec fn row_has(listing: Sheet, row: Row, heading: Str, key: Text) -> Bool {
-  any entry in entries(listing, row, heading) { words.name_key(entry) == key }
+  listing.cell(row, heading) is some(cell)
+    and any entry in entries(cell) { words.name_key(entry) == key }
 }
 
 // Whether one of the artist's rows has an entry with this key under the heading.
@@ -101,7 +100,7 @@ spec fn Catalog.has_members_of(self, listing: Sheet) -> Bool {
 pub fn parse(text: Str, default_window: Window) -> Catalog {
   // Unless the whole catalog is refused, each row's artist is in it, with that row's window.
   claim if succeeds {
-    sheet.parse(text, layout) returns read and every row in read.rows {
+    sheet.parse(text, columns) returns read and every row in read.rows {
       any artist in result.artists {
         lists(read, row, words.name_key(artist.name), artist.window, default_window)
       }
@@ -109,17 +108,17 @@ pub fn parse(text: Str, default_window: Window) -> Catalog {
   }
 
   claim if succeeds {
-    sheet.parse(text, layout) returns read and every artist in result.artists {
+    sheet.parse(text, columns) returns read and every artist in result.artists {
       any row in read.rows { read.cell(row, "artist") == artist.name }
     }
   }
 
   claim if succeeds {
-    sheet.parse(text, layout) returns read and result.has_spellings_of(read)
+    sheet.parse(text, columns) returns read and result.has_spellings_of(read)
   }
 
   claim if succeeds {
-    sheet.parse(text, layout) returns read and result.has_members_of(read)
+    sheet.parse(text, columns) returns read and result.has_members_of(read)
   }
 
   // One spelling never stands for two artists.
@@ -129,12 +128,9 @@ pub fn parse(text: Str, default_window: Window) -> Catalog {
     }
   }
 
-  listing = sheet.parse(text, layout)
-  name_column = listing.column("artist")
-
-  // If any other column could be ignored, a misspelled heading would lose every window unnoticed.
-  needs_window = listing.columns.any(heading => not headings_without_window.has(heading))
-  window_column: Size? = if needs_window { listing.column("window") } else { none }
+  listing = sheet.parse(text, columns)
+  name_at = listing.position_of(artist_column)
+  window_at = listing.position_of(window_column)
 
   var by_key = Map<Text, Artist>(), row_artists = List<Size>()
   for at, row in listing.rows {
@@ -144,8 +140,7 @@ pub fn parse(text: Str, default_window: Window) -> Catalog {
 
     invariant row_artists.size == at and every done in 0..at {
       row_artists[done] < by_key.size
-        and words.name_key(listing.rows[done].text_at(name_column))
-          == by_key.key_at(row_artists[done])
+        and words.name_key(listing.rows[done].text_at(name_at)) == by_key.key_at(row_artists[done])
     }
 
     invariant every key, artist in by_key {
@@ -154,11 +149,11 @@ pub fn parse(text: Str, default_window: Window) -> Catalog {
         and any source in listing.rows { listing.cell(source, "artist") == artist.name }
     }
 
-    name = row.text_at(name_column)
+    name = row.text_at(name_at)
     key = words.name_key(name)
     if key.is_empty() { fail row.mistake("the artist's name is missing") }
 
-    artist = Artist { name, window: own_window(row, window_column) else default_window }
+    artist = Artist { name, window: own_window(row, window_at) else default_window }
     position = by_key.position_or_insert(key, artist)
     row_artists.push(position)
     listed = by_key.value_at(position)
@@ -207,11 +202,12 @@ fn read_spellings(
     every key, owner in result { is_spelling_of(key, owner, listing, row_artists, by_key) }
   }
 
+  aliases_at = listing.position_of(aliases_column)
   var owners = Map<Text, Size>()
   for at, row in listing.rows {
     artist = row_artists[at]
     name = by_key.value_at(artist).name
-    aliases = entries(listing, row, "aliases")
+    aliases = entries(row.text_at(aliases_at))
     keys = [copy by_key.key_at(artist)] + aliases.map(alias => words.name_key(alias))
     for i, key in keys {
       invariant has_spellings_up_to(owners, at, listing, row_artists, by_key)
@@ -245,9 +241,10 @@ fn read_members(
       and has_only_listed(result, listing, row_artists, owners)
   }
 
+  members_at = listing.position_of(members_column)
   var members = List.filled(artist_count, List<Size>())
   for at, row in listing.rows {
-    spellings = entries(listing, row, "members")
+    spellings = entries(row.text_at(members_at))
     for i, spelling in spellings {
       invariant has_only_listed(members, listing, row_artists, owners)
       invariant every done in spellings[..i] {
@@ -263,17 +260,16 @@ fn read_members(
   members
 }
 
-// Returns the list that the row has under this heading, if there's such a column.
-fn entries(listing: Sheet, row: Row, heading: Str) -> List<Text> {
-  column = listing.columns.find_where(each => each == heading) else return []
-  row.text_at(column)
-    .split(';')
+fn entries(cell: Str) -> List<Text> {
+  if cell.is_empty() { return [] }  // Most cells are, and this saves splitting them.
+
+  cell.split(';')
     .map(entry => copy unicode.trim(entry))
     .filter(entry => words.has_anything_visible(entry))
 }
 
-fn own_window(row: Row, column: Size?) -> Window? {
-  cell = row.text_at(try column)
+fn own_window(row: Row, window_at: Size?) -> Window? {
+  cell = row.text_at(window_at)
   if cell.is_empty() { return none }
   Window.read(cell) else fail row.mistake("the window \"{cell}\" {window.hint}")
 }

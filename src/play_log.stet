@@ -1,12 +1,16 @@
 // The log of what was played, and when.
 import time { Date, TimeOfDay }
-import ./sheet { Row, Sheet }
+import ./sheet { Column, Row, Sheet }
 
 // `time` is as the log writes it, after any date that's joined to it. `start` is only for comparing
 // with other entries of the same log, since it may have a made-up date or time zone.
 pub data Entry { line: Size, time: Text, start: Moment, credit: Text, title: Text }
 
-const layout = sheet.Layout { needed: ["time", "credit"], optional: ["date", "title"] }
+const time_column = Column { heading: "time", presence: :needed }
+const credit_column = Column { heading: "credit", presence: :needed }
+const date_column = Column { heading: "date" }
+const title_column = Column { heading: "title" }
+const columns: List<Column> = [time_column, credit_column, date_column, title_column]
 
 // Times can only be compared if they're written in the same style.
 table Style | description: Str {
@@ -47,28 +51,28 @@ spec fn is_entry_of(entry: Entry, row: Row, log: Sheet, day_starts: TimeOfDay) -
 pub fn parse(text: Str, day_starts: TimeOfDay) -> List<Entry> {
   // Unless the whole log is refused, each row becomes one entry. None is skipped.
   claim if succeeds {
-    sheet.parse(text, layout) returns read
+    sheet.parse(text, columns) returns read
       and result.size == read.rows.size
       and every i in 0..result.size { is_entry_of(result[i], read.rows[i], read, day_starts) }
   }
 
-  log = sheet.parse(text, layout)
-  time_column = log.column("time")
-  credit_column = log.column("credit")
-  title_column = log.columns.find_where(column => column == "title")
-  date_column = column_of_separate_dates(log, time_column)
+  log = sheet.parse(text, columns)
+  time_at = log.position_of(time_column)
+  credit_at = log.position_of(credit_column)
+  title_at = log.position_of(title_column)
+  date_at = position_of_separate_dates(log)
 
   var entries = List<Entry>(), earlier_style: Style? = none
   for at, row in log.rows {
     invariant entries.size == at
     invariant every i in 0..at { is_entry_of(entries[i], log.rows[i], log, day_starts) }
 
-    prefix = date_prefix(row, date_column)
+    prefix = date_prefix(row, date_at)
     row.refuse_swallowed_row(piece => is_a_time(piece, prefix, day_starts))
 
-    written = prefix + row.text_at(time_column)
+    written = prefix + row.text_at(time_at)
     (style, start) = parse_start(written, day_starts) else fail row.mistake(
-      "the time \"{row.text_at(time_column)}\" must be like 14:05, 14:05:30 or 2027-01-07 14:05"
+      "the time \"{row.text_at(time_at)}\" must be like 14:05, 14:05:30 or 2027-01-07 14:05"
     )
     if earlier_style is some(earlier) and earlier != style {
       fail row.mistake(
@@ -77,13 +81,12 @@ pub fn parse(text: Str, day_starts: TimeOfDay) -> List<Entry> {
     }
 
     earlier_style = style
-    title = if title_column is some(column) { row.text_at(column) } else { "" }
     entries.push(Entry {
       line: row.line,
       time: written,
       start,
-      credit: row.text_at(credit_column),
-      title,
+      credit: row.text_at(credit_at),
+      title: row.text_at(title_at),
     })
   }
 
@@ -92,17 +95,18 @@ pub fn parse(text: Str, day_starts: TimeOfDay) -> List<Entry> {
 
 // Returns none if the times have dates of their own, or if the `date` cells are all the same. They
 // then only label the broadcast day, which may run past midnight.
-fn column_of_separate_dates(log: Sheet, time_column: Size) -> Size? {
-  column = try log.columns.find_where(name => name == "date")
-  has_own_dates = log.rows.any(row => date_of(row.text_at(time_column)) is not none)
-  is_label = log.rows.all(row => row.text_at(column) == log.rows[0].text_at(column))
-  if has_own_dates or is_label { none } else { column }
+fn position_of_separate_dates(log: Sheet) -> Size? {
+  date_at = try log.position_of(date_column)
+  time_at = log.position_of(time_column)
+  has_own_dates = log.rows.any(row => date_of(row.text_at(time_at)) is not none)
+  is_label = log.rows.all(row => row.text_at(date_at) == log.rows[0].text_at(date_at))
+  if has_own_dates or is_label { none } else { date_at }
 }
 
 // Returns what goes before the row's time: its date and a space, or nothing.
-fn date_prefix(row: Row, date_column: Size?) -> Text {
-  column = date_column else return ""
-  date = row.text_at(column)
+fn date_prefix(row: Row, date_at: Size?) -> Text {
+  if date_at is none { return "" }
+  date = row.text_at(date_at)
   if Date.parse(date) is none {
     fail row.mistake("the date \"{date}\" must be a real date like 2027-01-07")
   }

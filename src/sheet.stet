@@ -10,11 +10,15 @@ pub data Mistake { line: Size, message: Text }
 
 // The cells are as they're written, since even a line break at a cell's end can show a stray quote.
 pub type Row { pub readonly line: Size, cells: List<Text> }
-pub data Sheet { heading_line: Size, columns: List<Text>, rows: List<Row> }
+pub data Sheet { heading_line: Size, headings: List<Text>, rows: List<Row> }
 
-// The headings that a kind of file uses, in lower case. Any others are ignored, and may be
-// repeated. But each of `mistaken` has one that's refused, and then the one to use in its place.
-pub data Layout { needed: List<Text>, optional: List<Text> = [], mistaken: List<(Text, Text)> = [] }
+// A column that a kind of file uses. Any others are ignored, and may share a heading. `mistaken` is
+// a heading that's refused, with the advice to use this one. Both are in lower case.
+pub data Column { heading: Text, presence: Presence = :optional, mistaken: Text? = none }
+
+// `needed_beside_unused` is for a column that may only be left out if the file has no unused one,
+// since that could be its heading misspelled.
+pub type Presence = needed | needed_beside_unused | optional
 
 const separators: List<csv.Separator> = [',', ';', '\t', '|']
 const leniency = csv.Leniency { quotes: :allow_bare, trim_around_quotes: true }
@@ -40,66 +44,81 @@ spec fn unread_records(reader: csv.Reader) -> List<List<List<u8>>> {
   csv.table_of(reader.remaining(), reader.separator_byte())
 }
 
+spec fn has_needed(headings: [Text], columns: [Column]) -> Bool {
+  every column in columns {
+    if column.presence is :needed { headings.has(column.heading) }
+  }
+}
+
 // The headings are the first row that holds anything, and are put in lower case. Rows that hold
 // nothing are left out.
-pub fn parse(text: Str, layout: Layout) -> Sheet {
-  spec chosen = separator_of(with_plain_lines(text), layout)
+pub fn parse(text: Str, columns: [Column]) -> Sheet {
+  spec chosen = separator_of(with_plain_lines(text), columns)
 
   claim if succeeds {
-    checked_table(as_strict_csv(with_plain_lines(text), chosen), chosen, layout) returns raw
-      and result.columns == column_names(raw.headings)
+    checked_table(as_strict_csv(with_plain_lines(text), chosen), chosen, columns) returns raw
+      and result.headings == names_in(raw.headings)
       and result.rows == raw.below.filter(row => not is_blank(row))
   }
 
+  claim if succeeds { has_needed(result.headings, columns) }
+
   plain = with_plain_lines(text)
-  separator = separator_of(plain, layout)
-  raw = checked_table(as_strict_csv(plain, separator), separator, layout)
+  separator = separator_of(plain, columns)
+  raw = checked_table(as_strict_csv(plain, separator), separator, columns)
   Sheet {
     heading_line: raw.headings.line,
-    columns: column_names(raw.headings),
+    headings: names_in(raw.headings),
     rows: raw.below.filter(row => not is_blank(row)),
   }
 }
 
 // Each step can refuse the file, so one with several faults gets the refusal that comes first here.
-fn checked_table(strict: Str, separator: csv.Separator, layout: Layout) -> Table {
+fn checked_table(strict: Str, separator: csv.Separator, columns: [Column]) -> Table {
   claim if succeeds {
     result.is_made_of(csv.table_of(csv.without_bom(strict, true), separator))
   }
 
   var reader = csv.reader(strict, separator)
   (above, headings) = read_to_headings(edit reader)
-  refuse_mistaken_headings(headings, layout)
-  refuse_repeated_headings(headings, layout)
+  refuse_mistaken_headings(headings, columns)
+  refuse_repeated_headings(headings, columns)
   below = read_rows(edit reader, width: headings.cells.size)
   refuse_merged_rows(headings, below, separator)
+  refuse_missing_columns(headings, columns)
   Table { above, headings, below }
-}
-
-pub fn Sheet.column(self, name: Str) -> Size {
-  claim succeeds == @columns.has(name)
-  claim if succeeds { @columns.find_where(column => column == name) == result }
-
-  @columns.find_where(column => column == name)
-    else fail @mistake("the first row needs a column named \"{name}\"")
 }
 
 // What the row has under this heading.
 pub spec fn Sheet.cell(self, row: Row, name: Str) -> Str? {
-  unicode.trim(try row.cells.get(try @columns.find_where(column => column == name)))
+  unicode.trim(try row.cells.get(try @headings.find_where(heading => heading == name)))
 }
 
-pub fn Row.text_at(self, position: Size) -> Str { unicode.trim(@cells[position]) }
+// Returns none if the file leaves the column out. `parse` has refused it if that column is needed.
+pub fn Sheet.position_of(self, column: Column) -> Size? {
+  claim (result is not none) == @headings.has(column.heading)
+  claim if result is some(at) {
+    @headings.get(at) == column.heading and not @headings[..at].has(column.heading)
+  }
+
+  @headings.find_where(heading => heading == column.heading)
+}
+
+// Returns the cell without the spaces around it. A column that's left out reads as empty.
+pub fn Row.text_at(self, position: Size?) -> Str {
+  if position is some(at) { unicode.trim(@cells[at]) } else { "" }
+}
 
 pub fn Sheet.mistake(self, message: Str) -> Mistake { Mistake { line: @heading_line, message } }
 
 pub fn Row.mistake(self, message: Str) -> Mistake { Mistake { line: @line, message } }
 
 // Only the headings say what the separator is, since names are full of commas and semicolons.
-fn separator_of(plain: Str, layout: Layout) -> csv.Separator {
+fn separator_of(plain: Str, columns: [Column]) -> csv.Separator {
   trials = separators.filter_map(separator => (separator, try trial_headings(plain, separator)))
+  needed = columns.filter(column => column.presence is :needed)
   fitting = trials.filter(((_, headings)) => {
-    layout.needed.all(name => column_names(headings).has(name))
+    needed.all(column => names_in(headings).has(column.heading))
   })
 
   if fitting is [(only, _)] { return only }
@@ -138,7 +157,7 @@ fn from_line(plain: Str, line: Size) -> Str {
   plain[start..]
 }
 
-fn column_names(headings: Row) -> List<Text> {
+fn names_in(headings: Row) -> List<Text> {
   headings.cells.map(heading => unicode.trim(heading).lower_ascii())
 }
 
@@ -222,21 +241,46 @@ fn next_row(edit reader: csv.Reader) -> Row? {
   if has_row { Row { line: reader.line, cells: reader.row } } else { none }
 }
 
-fn refuse_mistaken_headings(headings: Row, layout: Layout) {
-  names = column_names(headings)
-  advice = layout.mistaken
-    .filter(((wrong, _)) => names.has(wrong))
-    .map(((wrong, right)) => "\"{right}\" in place of \"{wrong}\"")
+fn refuse_mistaken_headings(headings: Row, columns: [Column]) {
+  names = names_in(headings)
+  advice = columns.filter_map(column => {
+    wrong = try column.mistaken
+    if names.has(wrong) { "\"{column.heading}\" in place of \"{wrong}\"" } else { none }
+  })
+
   if not advice.is_empty() {
     fail headings.mistake("use the heading {advice.join(", and ")}")
   }
 }
 
-fn refuse_repeated_headings(headings: Row, layout: Layout) {
-  names = column_names(headings)
-  for used in layout.needed + layout.optional {
-    if names.count(name => name == used) > 1 {
-      fail headings.mistake("more than one column is named \"{used}\"")
+fn refuse_repeated_headings(headings: Row, columns: [Column]) {
+  names = names_in(headings)
+  for column in columns {
+    if names.count(name => name == column.heading) > 1 {
+      fail headings.mistake("more than one column is named \"{column.heading}\"")
+    }
+  }
+}
+
+fn refuse_missing_columns(headings: Row, columns: [Column]) {
+  claim if succeeds { has_needed(names_in(headings), columns) }
+  claim if fails {
+    any column in columns {
+      column.presence is not :optional and not names_in(headings).has(column.heading)
+    }
+  }
+
+  names = names_in(headings)
+  has_unused = names.any(name => not columns.any(column => column.heading == name))
+  for column in columns {
+    is_needed = match column.presence {
+      :needed => true
+      :needed_beside_unused => has_unused
+      :optional => false
+    }
+
+    if is_needed and not names.has(column.heading) {
+      fail headings.mistake("the first row needs a column named \"{column.heading}\"")
     }
   }
 }

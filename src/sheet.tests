@@ -1,11 +1,13 @@
-fn sheet_of(text: Str) -> Sheet { parse(text, Layout { needed: ["a"] }) }
+fn needed(heading: Str) -> Column { Column { heading, presence: :needed } }
+
+fn sheet_of(text: Str) -> Sheet { parse(text, [needed("a")]) }
 
 fn Row.texts(self) -> List<Text> { List.filled_by(@cells.size, at => copy @text_at(at)) }
 
 test "commas, semicolons, tabs and bars can each separate the cells" {
   separator = each(",", ";", "\t", "|")
-  read = sheet_of("\u{feff} Time{separator}CREDIT\r\n08:00{separator} Ana \r\n")
-  expect read.heading_line == 1 and read.columns == ["time", "credit"]
+  read = parse("\u{feff} Time{separator}CREDIT\r\n08:00{separator} Ana \r\n", [])
+  expect read.heading_line == 1 and read.headings == ["time", "credit"]
   expect read.rows.map(row => (row.line, row.texts())) == [(2, ["08:00", "Ana"])]
 }
 
@@ -21,18 +23,18 @@ test "a cell that begins with a quote is refused, unless it's quoted as a whole"
 }
 
 test "a semicolon in a name isn't taken for the separator" {
-  expect sheet_of("artist\nA;B\nC;D\n").rows.map(row => row.texts()[0]) == ["A;B", "C;D"]
+  expect parse("artist\nA;B\nC;D\n", []).rows.map(row => row.texts()[0]) == ["A;B", "C;D"]
 }
 
 test "the separator is guessed if several give the headings that are needed, or none does" {
-  expect sheet_of("a;b;c,a\n").columns == ["a", "b", "c,a"]
-  expect sheet_of("a;b,c,a\n").columns == ["a;b", "c", "a"]
-  expect sheet_of("b;c;d,e\n").columns == ["b", "c", "d,e"]
-  expect sheet_of("b;c,d,e\n").columns == ["b;c", "d", "e"]
+  expect sheet_of("a;b;c,a\n").headings == ["a", "b", "c,a"]
+  expect sheet_of("a;b,c,a\n").headings == ["a;b", "c", "a"]
+  expect separator_of("b;c;d,e\n", [needed("a")]) == ';'
+  expect separator_of("b;c,d,e\n", [needed("a")]) == ','
 }
 
 test "a separator has to give every heading that's needed" {
-  expect parse("a;b;c,a,x,y,z\n", Layout { needed: ["a", "b"] }).columns == ["a", "b", "c,a,x,y,z"]
+  expect parse("a;b;c,a,x,y,z\n", [needed("a"), needed("b")]).headings == ["a", "b", "c,a,x,y,z"]
 }
 
 test "headings that have swallowed a row are refused, with any separator" {
@@ -47,7 +49,7 @@ test "empty rows are left out, but still count as lines" {
 test "a blank row may have any number of cells, but only above the headings" {
   expect sheet_of(",,,\n\"\"\na,b\n1,2\n").rows == [Row { line: 4, cells: ["1", "2"] }]
   expect sheet_of("a,b\n,,,\n1,2\n") fails Mistake { line: 2, .. }
-  expect sheet_of(",\n,,\n") == sheet_of("")
+  expect parse(",\n,,\n", []) == parse("", [])
 }
 
 test "tabs can have spaces and quoted cells after them, even under a blank row of two lines" {
@@ -68,11 +70,15 @@ test "a damaged row is refused with its line" {
   expect sheet_of("a,b\n1,2\n{each("1", "1,2,3", "1,\"2")}\n") fails Mistake { line: 3, .. }
 }
 
-test "a column is found by its name" {
+test "a column is found by its heading" {
   sheet = sheet_of("a,b\n")
-  expect sheet.column("b") == 1
-  expect sheet.column("c") fails Mistake { line: 1, .. }
-  expect sheet_of("").column("a") fails Mistake { line: 1, .. }
+  expect sheet.position_of(Column { heading: "b" }) == 1
+  expect sheet.position_of(Column { heading: "c" }) is none
+}
+
+test "a file is refused if it lacks a column that's needed" {
+  expect parse("a,b\n", [needed("a"), needed("c")]) fails Mistake { line: 1, .. }
+  expect sheet_of("") fails Mistake { line: 1, .. }
 }
 
 // How a cell may be typed by someone who isn't thinking of CSV.
@@ -100,8 +106,8 @@ test "whatever its stray quotes, a file is refused or has no two lines in one ro
     text.add("{typed.join(separator)}\n")
   }
 
-  read = sheet_of(text) catch Mistake(_) { return }
-  for cells in [read.columns] + read.rows.map(row => row.texts()) {
+  read = parse(text, []) catch Mistake(_) { return }
+  for cells in [read.headings] + read.rows.map(row => row.texts()) {
     has_line = List.filled_by(grid.size, line => cells.any(cell => cell.contains("<{line}>")))
     expect has_line.count(has => has) <= 1
   }
@@ -109,7 +115,7 @@ test "whatever its stray quotes, a file is refused or has no two lines in one ro
 
 test "a heading or a cell can have a line break, if just one of its row's lines could be a row" {
   read = sheet_of("a,b,\"c\nd\"\n1,\"2\n2\",3\n1,2,\"3, 3\n3, 3\"\n")
-  expect read.columns == ["a", "b", "c\nd"]
+  expect read.headings == ["a", "b", "c\nd"]
   expect read.rows.map(row => row.texts()) == [["1", "2\n2", "3"], ["1", "2", "3, 3\n3, 3"]]
   expect sheet_of("a\n\"1\n\"\n").rows.map(row => row.texts()) == [["1"]]
 }
@@ -161,7 +167,7 @@ test "blank lines change only the line numbers, wherever they are, and stay if t
     + "4{mark}5{mark}\"{cell.replace("\"", "\"\"")}6\"\n{last.text}"
 
   read = sheet_of(text)
-  expect read.columns == ["a", "b", "c"]
+  expect read.headings == ["a", "b", "c"]
   expect read.rows.map(row => row.texts()) == [["1", "12\" Mix", "3"], ["4", "5", "{cell}6"]]
   expect read.rows.map(row => row.line) == [above.size + 2, above.size + between.size + 3]
 }
