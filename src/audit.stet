@@ -1,16 +1,12 @@
 // Checks a play log against a catalog.
 import ./catalog { Artist, Catalog }
-import ./fragments { Fragment }
+import ./fragments
 import ./groups
 import ./mentions { Finder, Mention }
 import ./play_log { Entry }
 import ./separation { Breach, Play }
-import ./suggestions { Suggester }
+import ./unmatched { Gatherer, Unmatched, has_line }
 import ./words { Token }
-
-// A fragment that matches no catalog name, as it was first written, and the log's lines that have
-// it.
-pub data Unmatched { text: Text, lines: List<Size> = [], closest_names: List<Text> }
 
 // The plays are in the order that they aired. They and the breaches give each artist as a position
 // in `roster`, which has the catalog's artists. `ignored` has the log's other entries.
@@ -62,15 +58,28 @@ spec fn holds_any(credit: Str, texts: [Text]) -> Bool {
   }
 }
 
-spec fn has_line(unmatched: [Unmatched], line: Size) -> Bool {
-  any listed in unmatched { listed.lines.has(line) }
-}
-
 // Whether the play has an artist or a listed fragment, or else has nothing to see in its credit.
-spec fn is_accounted_for(play: Play, unmatched: [Unmatched]) -> Bool {
+spec fn is_accounted_for(play: Play, listed: [Unmatched]) -> Bool {
   not words.has_anything_visible(play.entry.credit)
     or not play.artists.is_empty()
-    or has_line(unmatched, play.entry.line)
+    or has_line(listed, play.entry.line)
+}
+
+// `found` has the names that were found in the credit.
+fn is_ignored(tokens: [Token], found: [Mention], text_finder: Finder) -> Bool {
+  claim result == (found.is_empty() and not text_finder.find(tokens).is_empty())
+
+  // Most runs have no texts. The search would then find nothing, but would still take time.
+  if text_finder.keys.is_empty() { return false }
+
+  found.is_empty() and not text_finder.find(tokens).is_empty()
+}
+
+fn play_of(entry: Entry, found: [Mention], station: Catalog) -> Play {
+  claim result.entry == entry and counts_for_just(result, found, station)
+  claim found.is_empty() or not result.artists.is_empty()
+
+  Play { entry, artists: groups.lineup(artists_of(found, station), station.members) }
 }
 
 fn artists_of(found: [Mention], station: Catalog) -> List<Size> {
@@ -80,38 +89,6 @@ fn artists_of(found: [Mention], station: Catalog) -> List<Size> {
   for mention in found { artists.push_unique(station.owners[mention.spelling]) }
 
   artists
-}
-
-fn closest_names(fragment: Fragment, suggester: Suggester, station: Catalog) -> List<Text> {
-  if not words.has_letter_or_digit(fragment.text) { return [] }
-  suggester.closest(fragment.key).map(artist => station.artists[artist].name)
-}
-
-fn add_fragments(
-  edit unmatched: Map<Text, Unmatched>,
-  unknown: [Fragment],
-  line: Size,
-  suggester: Suggester,
-  station: Catalog,
-) {
-  claim unknown.is_empty() or has_line(unmatched.values(), line)
-  claim every other: Size {
-    if has_line((old unmatched).values(), other) { has_line(unmatched.values(), other) }
-  }
-
-  for done, fragment in unknown {
-    invariant done == 0 or has_line(unmatched.values(), line)
-    invariant every other: Size {
-      if has_line((old unmatched).values(), other) { has_line(unmatched.values(), other) }
-    }
-
-    edit listed = unmatched.get_or_insert_by(fragment.key, () => Unmatched {
-      text: fragment.text,
-      closest_names: closest_names(fragment, suggester, station),
-    })
-
-    if listed.lines.last() != line { listed.lines.push(line) }
-  }
 }
 
 fn keys_of(texts: [Text]) -> List<Text> {
@@ -130,29 +107,27 @@ pub fn run(station: Catalog, entries: [Entry], ignored_texts: [Text]) -> Audit {
     is_permutation(result.plays.map(play => play.entry) + result.ignored, entries)
   }
 
-  // An entry whose credit holds none of the texts is never ignored.
+  // An entry whose credit holds none of the texts is never ignored, so with no texts none is.
   claim if succeeds {
     every entry in result.ignored { holds_any(entry.credit, ignored_texts) }
   }
 
   // An entry in which an artist can be found is never ignored, so no text can hide a breach.
-  claim if succeeds and Finder.new(station.keys) is some(names) {
-    every entry in result.ignored { names.find(words.tokenize(entry.credit)).is_empty() }
+  claim if succeeds and Finder.new(station.keys) is some(name_finder) {
+    every entry in result.ignored { name_finder.find(words.tokenize(entry.credit)).is_empty() }
   }
 
-  claim if succeeds and ignored_texts.is_empty() { result.ignored.is_empty() }
-
   // A play only has a text that the search can find if it has an artist too.
-  claim if succeeds and Finder.new(keys_of(ignored_texts)) is some(texts) {
+  claim if succeeds and Finder.new(keys_of(ignored_texts)) is some(text_finder) {
     every play in result.plays {
-      not play.artists.is_empty() or texts.find(words.tokenize(play.entry.credit)).is_empty()
+      not play.artists.is_empty() or text_finder.find(words.tokenize(play.entry.credit)).is_empty()
     }
   }
 
   // A play has just the artists that were matched in its own credit, and their members.
-  claim if succeeds and Finder.new(station.keys) is some(names) {
+  claim if succeeds and Finder.new(station.keys) is some(name_finder) {
     every play in result.plays {
-      counts_for_just(play, names.find(words.tokenize(play.entry.credit)), station)
+      counts_for_just(play, name_finder.find(words.tokenize(play.entry.credit)), station)
     }
   }
 
@@ -173,45 +148,38 @@ pub fn run(station: Catalog, entries: [Entry], ignored_texts: [Text]) -> Audit {
 
   claim if succeeds { result.roster == station.artists }
 
-  finder = Finder.new(station.keys) else fail TooMany.names
-  ignored_keys = keys_of(ignored_texts)
-  text_finder = Finder.new(ignored_keys) else fail TooMany.texts
-  suggester = Suggester.new(station.keys, station.owners)
-  var plays = List<Play>(), ignored = List<Entry>(), unmatched = Map<Text, Unmatched>()
+  name_finder = Finder.new(station.keys) else fail TooMany.names
+  text_finder = Finder.new(keys_of(ignored_texts)) else fail TooMany.texts
+
+  // There's just one pass, since a credit's tokens are slow to make again and large to keep.
+  var ignored = List<Entry>(), plays = List<Play>(), gatherer = Gatherer.new(station)
   for at, entry in entries {
     invariant is_permutation(plays.map(play => play.entry) + ignored, entries[..at])
     invariant every done in ignored { holds_any(done.credit, ignored_texts) }
-    invariant every done in ignored { finder.find(words.tokenize(done.credit)).is_empty() }
+    invariant every done in ignored { name_finder.find(words.tokenize(done.credit)).is_empty() }
     invariant every play in plays {
       not play.artists.is_empty() or text_finder.find(words.tokenize(play.entry.credit)).is_empty()
     }
 
     invariant every play in plays {
-      counts_for_just(play, finder.find(words.tokenize(play.entry.credit)), station)
+      counts_for_just(play, name_finder.find(words.tokenize(play.entry.credit)), station)
     }
 
     invariant every play in plays { is_backed_by_credit(play, station) }
+    invariant every play in plays { is_accounted_for(play, gatherer.listed()) }
 
     tokens = words.tokenize(entry.credit)
-    found = finder.find(tokens)
-    if found.is_empty()
-        and not ignored_texts.is_empty()
-        and not text_finder.find(tokens).is_empty() {
-      prove mentions.is_genuine(text_finder.find(tokens)[0], tokens, ignored_keys)
+    found = name_finder.find(tokens)
+    if is_ignored(tokens, found, text_finder) {
+      prove mentions.is_genuine(text_finder.find(tokens)[0], tokens, keys_of(ignored_texts))
       ignored.push(entry)
-      continue
+    } else {
+      plays.push(play_of(entry, found, station))
+      gatherer.add(fragments.find(entry.credit, tokens, found), entry.line)
     }
-
-    named = artists_of(found, station)
-    artists = groups.lineup(named, station.members)
-    plays.push(Play { entry, artists })
-    prove found.is_empty() or not plays[plays.size - 1].artists.is_empty()
-
-    unknown = fragments.find(entry.credit, tokens, found)
-    add_fragments(edit unmatched, unknown, entry.line, suggester, station)
   }
 
   plays.sort_by(play => play.entry.start)
   breaches = separation.find_breaches(plays, station.artists)
-  Audit { roster: station.artists, plays, ignored, breaches, unmatched: unmatched.values() }
+  Audit { roster: station.artists, plays, ignored, breaches, unmatched: gatherer.listed() }
 }

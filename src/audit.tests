@@ -173,30 +173,30 @@ test "a letter or a digit of any script is enough for suggestions" {
   expect suggested_for("٣") == ["Band ٣"]
 }
 
-fn is_ignored(credit: Str, texts: [Text], listing: Str = catalog_csv) -> Bool {
+fn gets_ignored(credit: Str, texts: [Text], listing: Str = catalog_csv) -> Bool {
   audit_of(listing, "time,credit\n8:00,{credit}\n", ignore: texts).plays.is_empty()
 }
 
 test "a text has the words and punctuation that a name would" {
-  expect is_ignored(each("News-Talk", "(news)", "'News'", "ＮＥＷＳ"), ["News"])
-  expect not is_ignored(each("News's", "D'News", "News7", ""), ["News"])
-  expect not is_ignored(each("Station-ID", "StationID", "Station 5 ID"), ["Station ID"])
-  expect is_ignored("Rock’n’Talk  Hour", ["Rock 'n' Talk hour"])
+  expect gets_ignored(each("News-Talk", "(news)", "'News'", "ＮＥＷＳ"), ["News"])
+  expect not gets_ignored(each("News's", "D'News", "News7", ""), ["News"])
+  expect not gets_ignored(each("Station-ID", "StationID", "Station 5 ID"), ["Station ID"])
+  expect gets_ignored("Rock’n’Talk  Hour", ["Rock 'n' Talk hour"])
 }
 
 test "a text may be given twice, or lie inside another" {
-  expect is_ignored(each("News", "News at 7"), ["News at 7", "NEWS", "News"])
+  expect gets_ignored(each("News", "News at 7"), ["News at 7", "NEWS", "News"])
 }
 
 // Unicode counts the Arabic tatweel as a letter, but it's dropped like an accent.
 test "a text that leaves nothing to compare fits no row" {
-  expect not is_ignored(each("", "Ana Ruiz", "Zoe", "\u{640}"), ["\u{640}"])
+  expect not gets_ignored(each("", "Ana Ruiz", "Zoe", "\u{640}"), ["\u{640}"])
 }
 
 test "a row that holds a text is only ignored if it names no artist, even one who's exempt" {
   listing = "artist,window\nAna Ruiz,0\nHuey Lewis and the News,90\n"
-  expect not is_ignored(each("News with Ana Ruiz", "Huey Lewis and the News"), ["News"], listing)
-  expect is_ignored(each("News with Ana", "Huey Lewis & the News"), ["News"], listing)
+  expect not gets_ignored(each("News with Ana Ruiz", "Huey Lewis and the News"), ["News"], listing)
+  expect gets_ignored(each("News with Ana", "Huey Lewis & the News"), ["News"], listing)
 }
 
 // Some of these words make names, aliases and groups, alone or side by side, and some make nothing.

@@ -1,14 +1,17 @@
-// Finds the catalog's names in a credit.
+// Finds names in a credit. The audit has one finder for the catalog's names and aliases, and
+// another for the `--ignore` texts. Both are matched by the same rules, so "name" here means any of
+// them.
 import extra/multi_search
 import ./words { Token }
 
-// A name or an alias that covers the tokens `start..end` of a credit. `spelling` is its position in
-// the catalog's keys, and `length` is how many characters it has, not counting spaces.
+// A name that covers the tokens `start..end` of a credit. `spelling` is its position in the
+// finder's keys, and `length` is how many characters its key has, not counting spaces.
 pub data Mention { start: Size, end: Size, spelling: Size, length: Size } where start < end
 
 pub type Finder { searcher: multi_search.Searcher, pub readonly keys: [Text] }
 
-// Returns none if there are too many names for the searcher's tables.
+// `keys` has what each name is compared by. Returns none if there are too many for the searcher's
+// tables.
 pub fn Finder.new(keys: [Text]) -> Finder? {
   claim if result is some(finder) { finder.keys == keys }
 

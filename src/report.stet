@@ -1,10 +1,11 @@
 // Words an audit for the music director.
 import io
 import printf
-import ./audit { Audit, Unmatched }
+import ./audit { Audit }
 import ./catalog { Artist }
 import ./play_log { Entry }
 import ./separation { Play }
+import ./unmatched { Unmatched }
 import ./window
 
 pub fn write(checked: Audit, shows_credits: Bool, add: fn([u8]) fails io.Error) {
