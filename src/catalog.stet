@@ -27,13 +27,19 @@ const members_column = Column { heading: "members", mistaken: "member" }
 const columns: List<Column> = [artist_column, window_column, aliases_column, members_column]
 
 // Whether the row has this key's name, and gives it this window.
-spec fn lists(listing: Sheet, row: Row, key: Text, length: Window, default_window: Window) -> Bool {
+spec fn gives_window(
+  listing: Sheet,
+  row: Row,
+  key: Text,
+  its_window: Window,
+  default_window: Window,
+) -> Bool {
   listing.cell(row, "artist") is some(name)
     and words.name_key(name) == key
     and if listing.cell(row, "window") is some(cell) and cell != "" {
-      Window.read(cell) == length
+      Window.read(cell) == its_window
     } else {
-      length == default_window
+      its_window == default_window
     }
 }
 
@@ -43,11 +49,11 @@ spec fn is_row_of(listing: Sheet, row: Row, artist: Artist) -> Bool {
 
 spec fn row_has(listing: Sheet, row: Row, heading: Str, key: Text) -> Bool {
   listing.cell(row, heading) is some(cell)
-    and any entry in entries(cell) { words.name_key(entry) == key }
+    and any item in items_in(cell) { words.name_key(item) == key }
 }
 
-// Whether one of the artist's rows has an entry with this key under the heading.
-spec fn has_entry(listing: Sheet, artist: Artist, heading: Str, key: Text) -> Bool {
+// Whether one of the artist's rows has an item with this key under the heading.
+spec fn has_item(listing: Sheet, artist: Artist, heading: Str, key: Text) -> Bool {
   any row in listing.rows {
     is_row_of(listing, row, artist) and row_has(listing, row, heading, key)
   }
@@ -63,12 +69,12 @@ spec fn Catalog.has_spellings_of(self, listing: Sheet) -> Bool {
 
   (every at, artist in @artists {
     @stands_for(words.name_key(artist.name), at) and every key: Text {
-      if key != "" and has_entry(listing, artist, "aliases", key) { @stands_for(key, at) }
+      if key != "" and has_item(listing, artist, "aliases", key) { @stands_for(key, at) }
     }
   })
     and every i, key in @keys {
       @artists.get(@owners[i]) is some(artist)
-        and (key == words.name_key(artist.name) or has_entry(listing, artist, "aliases", key))
+        and (key == words.name_key(artist.name) or has_item(listing, artist, "aliases", key))
     }
 }
 
@@ -76,17 +82,17 @@ spec fn Catalog.is_listed_member(self, member: Size, group: Artist, listing: She
   opaque
 
   any key: Text {
-    has_entry(listing, group, "members", key) and @stands_for(key, member)
+    has_item(listing, group, "members", key) and @stands_for(key, member)
   }
 }
 
-// Whether each artist's members are just those whom the entries of their rows stand for.
+// Whether each artist's members are just those whom the items on their rows stand for.
 spec fn Catalog.has_members_of(self, listing: Sheet) -> Bool {
   opaque
 
   (every at, group in @artists {
     every key: Text {
-      if has_entry(listing, group, "members", key) {
+      if has_item(listing, group, "members", key) {
         any member in @members[at] { @stands_for(key, member) }
       }
     }
@@ -102,7 +108,7 @@ pub fn parse(text: Str, default_window: Window) -> Catalog {
   claim if succeeds {
     sheet.parse(text, columns) returns read and every row in read.rows {
       any artist in result.artists {
-        lists(read, row, words.name_key(artist.name), artist.window, default_window)
+        gives_window(read, row, words.name_key(artist.name), artist.window, default_window)
       }
     }
   }
@@ -129,13 +135,53 @@ pub fn parse(text: Str, default_window: Window) -> Catalog {
   }
 
   listing = sheet.parse(text, columns)
+  (by_key, row_artists) = read_artists(listing, default_window)
+  owners = read_spellings(listing, row_artists, by_key)
+  members = read_members(listing, row_artists, owners, by_key.size)
+  refuse_own_members(members, listing, row_artists, by_key)
+
+  station = Catalog {
+    artists: by_key.values(),
+    keys: owners.keys(),
+    owners: owners.values(),
+    members,
+  }
+
+  proof spellings_follow_rows(station, listing, row_artists, by_key, owners)
+  proof members_follow_rows(station, listing, row_artists, owners)
+  station
+}
+
+// Returns the artists by the keys of their names, and the position among them of each row's artist.
+fn read_artists(listing: Sheet, default_window: Window) -> (Map<Text, Artist>, List<Size>) {
+  proved require listing.headings.has("artist")
+
+  claim if succeeds { are_row_artists(result.1, listing, result.0.values()) }
+  claim if succeeds {
+    every row in listing.rows {
+      any key, artist in result.0 {
+        gives_window(listing, row, key, artist.window, default_window)
+      }
+    }
+  }
+
+  claim if succeeds {
+    every key, artist in result.0 {
+      key == words.name_key(artist.name)
+        and key != ""
+        and any row in listing.rows { listing.cell(row, "artist") == artist.name }
+    }
+  }
+
   name_at = listing.position_of(artist_column)
   window_at = listing.position_of(window_column)
 
   var by_key = Map<Text, Artist>(), row_artists = List<Size>()
   for at, row in listing.rows {
     invariant every done in listing.rows[..at] {
-      any key, artist in by_key { lists(listing, done, key, artist.window, default_window) }
+      any key, artist in by_key {
+        gives_window(listing, done, key, artist.window, default_window)
+      }
     }
 
     invariant row_artists.size == at and every done in 0..at {
@@ -165,26 +211,7 @@ pub fn parse(text: Str, default_window: Window) -> Catalog {
   // With no artists, every log would pass.
   if by_key.is_empty() { fail listing.mistake("no artists follow the headings") }
 
-  prove are_row_artists(row_artists, listing, by_key.values())
-  owners = read_spellings(listing, row_artists, by_key)
-  members = read_members(listing, row_artists, owners, by_key.size)
-  if groups.first_own_member(members) is some(group) {
-    first_row = row_artists.find(group) else panic("every artist has a row")
-    fail listing.rows[first_row].mistake(
-      "\"{by_key.value_at(group).name}\" is its own member, directly or through other groups"
-    )
-  }
-
-  station = Catalog {
-    artists: by_key.values(),
-    keys: owners.keys(),
-    owners: owners.values(),
-    members,
-  }
-
-  proof spellings_follow_rows(station, listing, row_artists, by_key, owners)
-  proof members_follow_rows(station, listing, row_artists, owners)
-  station
+  (by_key, row_artists)
 }
 
 // Returns the artist that each name and alias stands for, by its key. `row_artists` has the
@@ -207,7 +234,7 @@ fn read_spellings(
   for at, row in listing.rows {
     artist = row_artists[at]
     name = by_key.value_at(artist).name
-    aliases = entries(row.text_at(aliases_at))
+    aliases = items_in(row.text_at(aliases_at))
     keys = [copy by_key.key_at(artist)] + aliases.map(alias => words.name_key(alias))
     for i, key in keys {
       invariant has_spellings_up_to(owners, at, listing, row_artists, by_key)
@@ -244,7 +271,7 @@ fn read_members(
   members_at = listing.position_of(members_column)
   var members = List.filled(artist_count, List<Size>())
   for at, row in listing.rows {
-    spellings = entries(row.text_at(members_at))
+    spellings = items_in(row.text_at(members_at))
     for i, spelling in spellings {
       invariant has_only_listed(members, listing, row_artists, owners)
       invariant every done in spellings[..i] {
@@ -260,12 +287,26 @@ fn read_members(
   members
 }
 
-fn entries(cell: Str) -> List<Text> {
+fn refuse_own_members(
+  members: [List<Size>],
+  listing: Sheet,
+  row_artists: [Size],
+  by_key: Map<Text, Artist>,
+) {
+  group = groups.first_own_member(members) else return
+  first_row = row_artists.find(group) else panic("every artist has a row")
+  fail listing.rows[first_row].mistake(
+    "\"{by_key.value_at(group).name}\" is its own member, directly or through other groups"
+  )
+}
+
+// Returns the items of a cell that holds a list.
+fn items_in(cell: Str) -> List<Text> {
   if cell.is_empty() { return [] }  // Most cells are, and this saves splitting them.
 
   cell.split(';')
-    .map(entry => copy unicode.trim(entry))
-    .filter(entry => words.has_anything_visible(entry))
+    .map(item => copy unicode.trim(item))
+    .filter(item => words.has_anything_visible(item))
 }
 
 fn own_window(row: Row, window_at: Size?) -> Window? {

@@ -3,31 +3,34 @@ import extra/fuzzy
 
 const max_suggestions = 3
 
-// A name or an alias without its spaces, or one word of it. `artist` is a position in the catalog.
-data Spelling { letters: List<Char>, mask: u64, artist: Size, is_whole_name: Bool }
+// What a fragment may be a typo for: a name or an alias without its spaces, or one word of it.
+// `artist` is a position in the catalog.
+data Candidate { letters: List<Char>, mask: u64, artist: Size, is_whole_name: Bool }
 
-fn Spelling.new(key: Str, artist: Size, is_whole_name: Bool) -> Spelling {
+fn Candidate.new(key: Str, artist: Size, is_whole_name: Bool) -> Candidate {
   letters = letters_of(key)
-  Spelling { letters, mask: letter_mask(letters), artist, is_whole_name }
+  Candidate { letters, mask: letter_mask(letters), artist, is_whole_name }
 }
 
-pub type Suggester { keys: List<Text>, owners: List<Size>, spellings: List<Spelling> }
+pub type Suggester { keys: List<Text>, owners: List<Size>, candidates: List<Candidate> }
 
 // `keys[i]` is a name or an alias of the artist `owners[i]`.
 pub fn Suggester.new(keys: [Text], owners: [Size]) -> Suggester {
   require keys.size == owners.size
 
-  var spellings = List<Spelling>()
+  var candidates = List<Candidate>()
   for at, key in keys {
     artist = owners[at]
-    spellings.push(Spelling(key, artist, is_whole_name: true))
+    candidates.push(Candidate(key, artist, is_whole_name: true))
     if not key.has(' ') { continue }
 
     // A shorter name may have claimed the rest, as Ruiz does in "The Ruiz Brothres".
-    for word in key.words() { spellings.push(Spelling(word, artist, is_whole_name: false)) }
+    for word in key.words() {
+      candidates.push(Candidate(word, artist, is_whole_name: false))
+    }
   }
 
-  Suggester { keys, owners, spellings }
+  Suggester { keys, owners, candidates }
 }
 
 // Returns positions in the catalog, with the closest name first. Fuzzy matching finds names that
@@ -48,10 +51,10 @@ fn Suggester.misspelled_as(self, key: Str) -> List<Size> {
   mask = letter_mask(letters)
   limit = letters.size / 3
   var near = List<(Int, Bool, Size)>()
-  for spelling in @spellings {
-    if least_typos(mask, spelling.mask) > limit { continue }
-    if count_typos(letters, spelling.letters, limit) is some(typos) {
-      near.push((typos, not spelling.is_whole_name, spelling.artist))
+  for candidate in @candidates {
+    if least_typos(mask, candidate.mask) > limit { continue }
+    if count_typos(letters, candidate.letters, limit) is some(typos) {
+      near.push((typos, not candidate.is_whole_name, candidate.artist))
     }
   }
 

@@ -113,19 +113,19 @@ proof fn stands_for_owner(station: Catalog, owners: Map<Text, Size>) {
   }
 }
 
-proof fn entries_by_row(listing: Sheet, row_artists: [Size], artists: [Artist], heading: Str) {
+proof fn items_by_row(listing: Sheet, row_artists: [Size], artists: [Artist], heading: Str) {
   require are_row_artists(row_artists, listing, artists)
   claim every at, row in listing.rows {
     every key: Text {
       if row_has(listing, row, heading, key) {
-        has_entry(listing, artists[row_artists[at]], heading, key)
+        has_item(listing, artists[row_artists[at]], heading, key)
       }
     }
   }
 
   claim every i, artist in artists {
     every key: Text {
-      if has_entry(listing, artist, heading, key) {
+      if has_item(listing, artist, heading, key) {
         any at, row in listing.rows { row_artists[at] == i and row_has(listing, row, heading, key) }
       }
     }
@@ -175,10 +175,10 @@ proof fn members_follow_rows(
   claim station.has_members_of(listing)
 
   stands_for_owner(station, owners)
-  entries_by_row(listing, row_artists, station.artists, "members")
+  items_by_row(listing, row_artists, station.artists, "members")
   prove every at, group in station.artists {
     every key: Text {
-      if has_entry(listing, group, "members", key) {
+      if has_item(listing, group, "members", key) {
         owners.get(key) is some(member)
           and station.members[at].has(member)
           and station.stands_for(key, member)
@@ -189,7 +189,7 @@ proof fn members_follow_rows(
   prove every at, group in station.artists {
     every member in station.members[at] {
       any key: Text {
-        has_entry(listing, group, "members", key) and owners.get(key) == member
+        has_item(listing, group, "members", key) and owners.get(key) == member
       }
     }
   }
@@ -197,7 +197,7 @@ proof fn members_follow_rows(
   prove every at, group in station.artists {
     every member in station.members[at] {
       every key: Text {
-        if has_entry(listing, group, "members", key) and owners.get(key) == member {
+        if has_item(listing, group, "members", key) and owners.get(key) == member {
           station.stands_for(key, member)
         }
       }
