@@ -14,6 +14,19 @@ fn expect_report(log: Str, options: Str, expected: CommandResult, listing: Str =
   })
 }
 
+fn refusal(message: Str) -> CommandResult {
+  CommandResult { exit_code: 2, stderr: "credit-splitter: {message}\n" }
+}
+
+fn expect_log_refused(log: Str, line: Int, message: Str, options: Str = "") {
+  expect_report(log, options, refusal("log.csv: line {line}: {message}"))
+}
+
+fn expect_catalog_refused(listing: Str, line: Int, message: Str) {
+  log = "time,credit\n08:00,Kol\n"
+  expect_report(log, "", refusal("catalog.csv: line {line}: {message}"), listing)
+}
+
 test "collaborators are checked, and a name inside a longer one isn't" with scenarios {
   log = """
     time,credit,title
@@ -332,9 +345,7 @@ test "a date that never changes only labels the broadcast day" with scenarios {
 
 test "dates that differ are refused unless they're all real, and the form is given" with scenarios {
   log = "date,time,credit\n2027-01-07,23:50,Ana\n01/08/2027,00:10,Ana\n2027-01-08,00:20,Kol\n"
-  stderr = "credit-splitter: log.csv: line 3: "
-    + "the date \"01/08/2027\" must be a real date like 2027-01-07\n"
-  expect_report(log, "", CommandResult { exit_code: 2, stderr }, ana_and_kol)
+  expect_log_refused(log, line: 3, `the date "01/08/2027" must be a real date like 2027-01-07`)
 }
 
 test "a title can't send escapes to the terminal, or add a line" with scenarios {
@@ -364,17 +375,13 @@ test "a line of only spaces is left out of either file, and still counts as a li
 }
 
 test "a bad row stops the check, and is named by its file and line" with scenarios {
-  expect_report("time,credit\n08:00,Ruiz\nnoon,Ruiz\n", "", CommandResult {
-    exit_code: 2,
-    stderr: "credit-splitter: log.csv: line 3: "
-      + "the time \"noon\" must be like 14:05, 14:05:30 or 2027-01-07 14:05\n",
-  })
+  message = `the time "noon" must be like 14:05, 14:05:30 or 2027-01-07 14:05`
+  expect_log_refused("time,credit\n08:00,Ruiz\nnoon,Ruiz\n", line: 3, message)
 }
 
 test "a missing file or a bad option exits with 2" with scenarios {
   scenarios.run(main, autostart: false, files: [("catalog.csv", station)], () => {
-    expect run_command("catalog.csv x")
-      == CommandResult { exit_code: 2, stderr: "credit-splitter: x: no such file or folder\n" }
+    expect run_command("catalog.csv x") == refusal("x: no such file or folder")
     bad_window = run_command("catalog.csv x --window soon")
     expect bad_window.exit_code == 2 and bad_window.stderr.contains(window.hint)
   })
@@ -395,10 +402,8 @@ test "a report that can't be written exits with 3, whether or not it has a breac
 test "a bad catalog stops the check, and is named by its file and line" with scenarios {
   scenarios.run(main, autostart: false, files: [("log.csv", "time,credit\n")], () => {
     write_file("c.csv", "artist,window\nRuiz,soon\n")
-    expect run_command("c.csv log.csv") == CommandResult {
-      exit_code: 2,
-      stderr: "credit-splitter: c.csv: line 2: the window \"soon\" {window.hint}\n",
-    }
+    expect run_command("c.csv log.csv")
+      == refusal("c.csv: line 2: the window \"soon\" {window.hint}")
   })
 }
 
@@ -481,9 +486,7 @@ test "an alias competes by its own length, and is searched for suggestions" with
 
 test "a repeated name with another window stops the check" with scenarios {
   listing = "artist,window\nBeyoncé,90\nAna,30\nBEYONCE,60\n"
-  stderr = "credit-splitter: catalog.csv: "
-    + "line 4: \"Beyoncé\" is already listed, with a window of 1h30m\n"
-  expect_report("time,credit\n08:00,Ana\n", "", CommandResult { exit_code: 2, stderr }, listing)
+  expect_catalog_refused(listing, line: 4, `"Beyoncé" is already listed, with a window of 1h30m`)
 }
 
 test "a spelling that belongs to two artists stops the check" with scenarios {
@@ -493,25 +496,18 @@ test "a spelling that belongs to two artists stops the check" with scenarios {
     Kol,30,
     BEYONCE,90,
     """
-  stderr = "credit-splitter: catalog.csv: "
-    + "line 4: \"BEYONCE\" can't stand for both \"Sasha Fierce\" and \"BEYONCE\"\n"
-  expect_report("time,credit\n08:00,Kol\n", "", CommandResult { exit_code: 2, stderr }, listing)
+  message = `"BEYONCE" can't stand for both "Sasha Fierce" and "BEYONCE"`
+  expect_catalog_refused(listing, line: 4, message)
 }
 
 test "a catalog with a column headed member stops the check" with scenarios {
   listing = "artist,window,member\nGenesis,90,Phil Collins\nPhil Collins,90,\n"
-  log = "time,credit\n08:00,Genesis\n08:10,Phil Collins\n"
-  stderr =
-    "credit-splitter: catalog.csv: line 1: use the heading \"members\" in place of \"member\"\n"
-  expect_report(log, "", CommandResult { exit_code: 2, stderr }, listing)
+  expect_catalog_refused(listing, line: 1, `use the heading "members" in place of "member"`)
 }
 
 test "a catalog with a column headed alias stops the check" with scenarios {
   listing = each("artist,Alias\nAna Ruiz,Anita\n", "artist,window,alias\nAna Ruiz,90,Anita\n")
-  log = "time,credit\n08:00,Anita\n08:10,Ana Ruiz\n"
-  stderr =
-    "credit-splitter: catalog.csv: line 1: use the heading \"aliases\" in place of \"alias\"\n"
-  expect_report(log, "", CommandResult { exit_code: 2, stderr }, listing)
+  expect_catalog_refused(listing, line: 1, `use the heading "aliases" in place of "alias"`)
 }
 
 test "a member that isn't in the catalog stops the check" with scenarios {
@@ -521,9 +517,7 @@ test "a member that isn't in the catalog stops the check" with scenarios {
     Genesis,60,Phil Collins; Rutherford
     Phil Collins,2h,
     """
-  stderr =
-    "credit-splitter: catalog.csv: " + "line 3: the member \"Rutherford\" isn't in the catalog\n"
-  expect_report("time,credit\n08:00,Kol\n", "", CommandResult { exit_code: 2, stderr }, listing)
+  expect_catalog_refused(listing, line: 3, `the member "Rutherford" isn't in the catalog`)
 }
 
 test "a group that's its own member stops the check" with scenarios {
@@ -535,9 +529,8 @@ test "a group that's its own member stops the check" with scenarios {
     Trio,90,,The Pair
     Quartet,90,,Trio
     """
-  stderr = "credit-splitter: catalog.csv: "
-    + "line 4: \"Duo\" is its own member, directly or through other groups\n"
-  expect_report("time,credit\n08:00,Kol\n", "", CommandResult { exit_code: 2, stderr }, listing)
+  message = `"Duo" is its own member, directly or through other groups`
+  expect_catalog_refused(listing, line: 4, message)
 }
 
 test "a play counts for a group's members, and never upward or sideways" with scenarios {
@@ -762,17 +755,15 @@ test "an ignored row's time still counts for the warning about midnight" with sc
 
 test "an ignored row with a bad time still stops the check" with scenarios {
   log = "time,credit\n07:00,Ana Ruiz\nsoon,News at 7\n"
-  stderr = "credit-splitter: log.csv: line 3: "
-    + "the time \"soon\" must be like 14:05, 14:05:30 or 2027-01-07 14:05\n"
-  expect_report(log, "--ignore News", CommandResult { exit_code: 2, stderr }, with_newsboys)
+  message = `the time "soon" must be like 14:05, 14:05:30 or 2027-01-07 14:05`
+  expect_log_refused(log, line: 3, message, "--ignore News")
 }
 
 test "a text with no letter or digit is refused" with scenarios {
   text = each("***", "", " ", "-", "™", "ʼ", "\u{301}", "\u{200b}")
   log = "time,credit\n07:00,Ana Ruiz\n07:05,***\n"
-  stderr = "credit-splitter: --ignore: must have a letter or a digit (see --help)\n"
-  options = "--ignore News --ignore '{text}'"
-  expect_report(log, options, CommandResult { exit_code: 2, stderr }, with_newsboys)
+  refused = refusal("--ignore: must have a letter or a digit (see --help)")
+  expect_report(log, "--ignore News --ignore '{text}'", refused, with_newsboys)
 }
 
 test "one letter or digit, of any script, is enough for a text" with scenarios {
@@ -911,8 +902,8 @@ test "blank rows above the headings are left out, and still count as lines" with
 
 test "a refusal of the headings names their own line" with scenarios {
   above = each("\n\n", ";;;\n\n", "\"\"\n \n", "\"\n\";\n")
-  stderr = "credit-splitter: log.csv: line 3: the first row needs a column named \"credit\"\n"
-  expect_report("{above}time;artist\n08:00;Ana\n", "", CommandResult { exit_code: 2, stderr })
+  log = "{above}time;artist\n08:00;Ana\n"
+  expect_log_refused(log, line: 3, `the first row needs a column named "credit"`)
 }
 
 test "columns that aren't used may share a heading, or have none" with scenarios {
@@ -924,8 +915,7 @@ test "columns that aren't used may share a heading, or have none" with scenarios
 
 test "a repeated heading that's used stops the check, and is named" with scenarios {
   log = "time,credit,title,Title\n08:00,Ana,Fuego,Noche\n"
-  stderr = "credit-splitter: log.csv: line 1: more than one column is named \"title\"\n"
-  expect_report(log, "", CommandResult { exit_code: 2, stderr }, ana_and_kol)
+  expect_log_refused(log, line: 1, `more than one column is named "title"`)
 }
 
 test "what looks like stray quotes stops the check, even in a column that isn't used"
@@ -934,16 +924,13 @@ test "what looks like stray quotes stops the check, even in a column that isn't 
     "time|credit|title\n08:00|Ana|\"Heroes\n08:10|Mix 12\"\n",
     "\n\"Cart\nnumber\",time,credit\n1,08:00,Ana\n2,08:10,Ana\n",
   )
-  stderr = "credit-splitter: log.csv: line 2: "
-    + "a quoted cell seems to run into the next row, so check this row for a stray quote\n"
-  expect_report(log, "", CommandResult { exit_code: 2, stderr }, ana_and_kol)
+  message = "a quoted cell seems to run into the next row, so check this row for a stray quote"
+  expect_log_refused(log, line: 2, message)
 }
 
 test "a short row is named ahead of a missing column" with scenarios {
-  log = "time,artist\n08:00,Ana\n08:10\n"
-  stderr = "credit-splitter: log.csv: line 3: "
-    + "this row needs one cell for each column (a cell with a comma goes in double quotes)\n"
-  expect_report(log, "", CommandResult { exit_code: 2, stderr }, ana_and_kol)
+  message = "this row needs one cell for each column (a cell with a comma goes in double quotes)"
+  expect_log_refused("time,artist\n08:00,Ana\n08:10\n", line: 3, message)
 }
 
 test "however the two files are exported, the report only differs in its line numbers" (
