@@ -1,6 +1,7 @@
 import time { TimeOfDay }
 import ./play_log
 import ./sheet { Mistake }
+import ./slots { Slot, slot_minutes, time_of }
 import ./window { Window }
 
 fn audit_of(
@@ -15,45 +16,44 @@ fn audit_of(
 
 const catalog_csv = "artist,window\nRuiz,30\nAna Ruiz,\nThe Ruiz Brothers,2h\nDJ Kol,0\n"
 
-// `minutes` is the window that `catalog_csv` gives. Ruizito isn't in the catalog.
-table Act  | listed: Str         | credited: Str       | minutes: Int {
-  ruiz     | "Ruiz"              | "RUÍZ"              | 30
-  ana      | "Ana Ruiz"          | "ana  ruiz"         | 90
-  brothers | "The Ruiz Brothers" | "The Ruiz Brothers" | 120
-  kol      | "DJ Kol"            | "(DJ Kol)"          | 0
-  stranger | ""                  | "Ruizito"           | 0
+// How `catalog_csv` lists an artist, how a credit writes them, and their window. Ruizito isn't in
+// the catalog.
+table Billing | listed: Str         | credited: Str       | minutes: Int {
+  ruiz        | "Ruiz"              | "RUÍZ"              | 30
+  ana         | "Ana Ruiz"          | "ana  ruiz"         | 90
+  brothers    | "The Ruiz Brothers" | "The Ruiz Brothers" | 120
+  kol         | "DJ Kol"            | "(DJ Kol)"          | 0
+  stranger    | ""                  | "Ruizito"           | 0
 }
 
-// Plays start on the half hour, so that many gaps are exactly a window.
-type Slot = Int where 0 <= it <= 6
-data Spin { slot: Slot, acts: List<Act> }
+data LogRow { slot: Slot, billings: List<Billing> }
 
-fn log_csv(spins: [Spin]) -> Text {
+fn log_csv(rows: [LogRow]) -> Text {
   var text = "time,credit\n"
-  for spin in spins {
-    credit = spin.acts.map(act => act.credited).join(" feat. ")
-    text.add("{spin.slot / 2}:{(spin.slot % 2 * 30).zero_pad(2)},{credit}\n")
+  for row in rows {
+    credit = row.billings.map(billing => billing.credited).join(" feat. ")
+    text.add("{time_of(row.slot)},{credit}\n")
   }
 
   text
 }
 
 test "from the files to the breaches, a log in any order agrees with trying every pair" (
-  spins: List<Spin>,
+  rows: List<LogRow>,
 ) {
   var expected = List<(Int, Int, Text)>()
-  for i, a in spins {
-    for j in i + 1..spins.size {
-      for act in Act.all {
-        is_shared = a.acts.has(act) and spins[j].acts.has(act)
-        if is_shared and (a.slot - spins[j].slot).abs() * 30 < act.minutes {
-          expected.push((i + 2, j + 2, act.listed))
+  for i, a in rows {
+    for j in i + 1..rows.size {
+      for billing in Billing.all {
+        is_shared = a.billings.has(billing) and rows[j].billings.has(billing)
+        if is_shared and (a.slot - rows[j].slot).abs() * slot_minutes < billing.minutes {
+          expected.push((i + 2, j + 2, billing.listed))
         }
       }
     }
   }
 
-  checked = audit_of(catalog_csv, log_csv(spins))
+  checked = audit_of(catalog_csv, log_csv(rows))
   var reported = List<(Int, Int, Text)>()
   for breach in checked.breaches {
     a = checked.plays[breach.first].entry.line
@@ -75,12 +75,12 @@ data Airing { night: Night, past_midnight: HalfHours }
 fn Airing.minute(self) -> Int { (@night + 1) * 1440 + @past_midnight * 30 }
 
 // Where a log writes its dates. The column may also be there, and be wrong, when it's not needed.
-type Layout = date_column | date_column_and_offsets | own_dates | own_dates_and_wrong_column
+type DatePlace = date_column | date_column_and_offsets | own_dates | own_dates_and_wrong_column
 
-fn Airing.row(self, layout: Layout) -> Text {
+fn Airing.row(self, place: DatePlace) -> Text {
   date = days[@minute() / 1440]
   clock = "{(@minute() / 60 % 24).zero_pad(2)}:{(@minute() % 60).zero_pad(2)}"
-  match layout {
+  match place {
     :date_column => "{date},{clock},Ana Ruiz\n"
     :date_column_and_offsets => "{date},{clock}:00-05:00,Ana Ruiz\n"
     :own_dates => ",{date} {clock},Ana Ruiz\n"
@@ -90,7 +90,7 @@ fn Airing.row(self, layout: Layout) -> Text {
 
 test "wherever a log of several days has its dates, its breaches go by the real gaps" (
   drawn: List<Airing>,
-  layout: Layout,
+  place: DatePlace,
 ) {
   airings = drawn + [Airing { night: 0, past_midnight: -4 }, Airing { night: 2, past_midnight: 4 }]
   var expected = List<(Int, Int)>()
@@ -100,7 +100,7 @@ test "wherever a log of several days has its dates, its breaches go by the real 
     }
   }
 
-  log = "date,time,credit\n" + airings.map(airing => airing.row(layout)).join("")
+  log = "date,time,credit\n" + airings.map(airing => airing.row(place)).join("")
   checked = audit_of(catalog_csv, log, day_starts: each(0h, 1h))
   var reported = List<(Int, Int)>()
   for breach in checked.breaches {
@@ -202,6 +202,7 @@ test "a row that holds a text is only ignored if it names no artist, even one wh
 // Some of these words make names, aliases and groups, alone or side by side, and some make nothing.
 const talk_words: List<Text> = ["Good", "News", "Promo", "Ana", "Anita", "Duo", "&", "at"]
 const talk_catalog = "artist,aliases,members\nGood News,,\nAna,Anita,\nDuo,,Ana; Good News\n"
+type Hour = Int where 0 <= it <= 6
 type TalkWord = Int where 0 <= it <= 7
 type Phrase = List<TalkWord> where 1 <= it.size <= 3
 
@@ -218,10 +219,10 @@ fn breach_lines(checked: Audit) -> List<(Size, Size, List<Size>)> {
 }
 
 test "whatever the texts to ignore, the breaches are the same as with none" (
-  rows: List<(Slot, Phrase)>,
+  rows: List<(Hour, Phrase)>,
   texts: List<Phrase>,
 ) {
-  log = "time,credit\n" + rows.map(((slot, credit)) => "{slot}:00,{phrase_text(credit)}\n").join("")
+  log = "time,credit\n" + rows.map(((hour, credit)) => "{hour}:00,{phrase_text(credit)}\n").join("")
   expect breach_lines(audit_of(talk_catalog, log, ignore: texts.map(text => phrase_text(text))))
     == breach_lines(audit_of(talk_catalog, log))
 }

@@ -26,10 +26,10 @@ table Unused | heading: Str                              | cell: Str {
   quotes     | "7\" or 12\""                             | "12\""
 }
 
-table Blank | cell: Str {
-  empty     | ""
-  spaces    | " \u{a0}"
-  two_lines | "\n"
+table BlankCell | cell: Str {
+  empty         | ""
+  spaces        | " \u{a0}"
+  two_lines     | "\n"
 }
 
 // `above` has the rows above the headings. Each of `unused` is put in at its position, counted
@@ -38,7 +38,7 @@ pub data Export {
   separator: Separator,
   spacing: Spacing,
   quotes_every_cell: Bool,
-  above: List<List<Blank>>,
+  above: List<List<BlankCell>>,
   unused: List<(Unused, u8)>,
   has_two_line_heading: Bool,
 }

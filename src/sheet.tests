@@ -145,20 +145,20 @@ test "any mix of line ends gives the same rows, on the same lines" (
     == List.filled_by(ends.size, at => Row { line: first_line + at, cells: cells.map(c => copy c) })
 }
 
-table Blank | text: Str {
-  empty     | ""
-  spaces    | "   "
-  tab       | " \t"
-  no_break  | "\u{a0}\u{3000}"
+table BlankLine | text: Str {
+  empty         | ""
+  spaces        | "   "
+  tab           | " \t"
+  no_break      | "\u{a0}\u{3000}"
 }
 
-fn lines_of(blanks: [Blank]) -> Text { blanks.map(blank => "{blank.text}\n").join("") }
+fn lines_of(blanks: [BlankLine]) -> Text { blanks.map(blank => "{blank.text}\n").join("") }
 
 test "blank lines change only the line numbers, wherever they are, and stay if they're in a cell" (
-  above: List<Blank>,
-  between: List<Blank>,
-  inside: List<Blank>,
-  last: Blank,
+  above: List<BlankLine>,
+  between: List<BlankLine>,
+  inside: List<BlankLine>,
+  last: BlankLine,
 ) {
   mark = each(",", ";", "\t")
   cell = "\"Hi\"\n{lines_of(inside)}"

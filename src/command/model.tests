@@ -1,6 +1,7 @@
 // Compares the whole report and the exit code with a slow, plain model, on generated logs.
 import server/scenarios { CommandResult }
 import ../main { expect_report }
+import ../slots { Slot, slot_minutes, time_of }
 
 const station_with_groups = """
   artist,window,aliases,members
@@ -49,17 +50,16 @@ fn Act.has_member(self, member: Act) -> Bool {
   }
 }
 
-// Plays start on the half hour, so that many gaps are exactly a window.
+// How the report writes a length of each number of slots.
 const lengths: List<Text> = ["0s", "30m", "1h", "1h30m", "2h"]
-type Slot = Int where 0 <= it <= 6
+
 data Spin { slot: Slot, acts: List<Act> }
 type Spins = List<Spin> where it.size <= 12
 
-fn Spin.time(self) -> Text { "{@slot / 2}:{(@slot % 2 * 30).zero_pad(2)}" }
 fn Spin.credit(self) -> Text { @acts.map(act => act.name).join(" feat. ") }
 
 fn describe_row(spins: [Spin], row: Int) -> Text {
-  "{spins[row].time()}  {spins[row].credit()} (line {row + 2})"
+  "{time_of(spins[row].slot)}  {spins[row].credit()} (line {row + 2})"
 }
 
 // Each act once, in the order that it's first named.
@@ -123,7 +123,7 @@ fn model_credits(spins: [Spin], played: [Int]) -> Text {
 
 // Returns none if the artist is left off the line of a breach that has `shared`.
 fn model_artist(act: Act, earlier: Spin, later: Spin, shared: [Act]) -> Text? {
-  start = "{act.name} (window {lengths[act.minutes / 30]}"
+  start = "{act.name} (window {lengths[act.minutes / slot_minutes]}"
   match (earlier.via(act), later.via(act)) {
     (none, none) => "{start})"
     (some(a), some(b)) if a != b => "{start}, via {a.name} and {b.name})"
@@ -140,7 +140,7 @@ fn model_breaches(spins: [Spin], played: [Int]) -> List<Text> {
     for second in rows[at + 1..] {
       gap = spins[second].slot - spins[first].slot
       shared = spins[first].artists()
-        .filter(act => spins[second].artists().has(act) and gap * 30 < act.minutes)
+        .filter(act => spins[second].artists().has(act) and gap * slot_minutes < act.minutes)
       if shared.is_empty() { continue }
       too_soon = shared.filter_map(act => model_artist(act, spins[first], spins[second], shared))
       paragraphs.push(
@@ -184,7 +184,7 @@ fn expect_model(spins: [Spin], shows_credits: Bool, texts: [Ignored]) {
     + model_fragments(spins, played)
 
   expect_report(
-    "time,credit\n" + spins.map(spin => "{spin.time()},{spin.credit()}\n").join(""),
+    "time,credit\n" + spins.map(spin => "{time_of(spin.slot)},{spin.credit()}\n").join(""),
     texts.map(each => "--ignore '{each.text}' ").join("")
       + if shows_credits { "--credits" } else { "" },
     CommandResult { exit_code: if breaches.is_empty() { 0 } else { 1 }, stdout },
