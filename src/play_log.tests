@@ -1,6 +1,8 @@
 import ./exports { Export }
 import ./sheet { Mistake }
 
+const midnight = TimeOfDay.from_ms_since_midnight(0)
+
 fn log_of(times: [Str], day_starts: Str = "00:00") -> List<Entry> {
   clock = TimeOfDay.parse(day_starts) else panic("the test gives a time")
   parse("time,credit\n" + times.map(start => "{start},Ana\n").join(""), clock)
@@ -12,7 +14,6 @@ fn gap(first: Str, second: Str, day_starts: Str = "00:00") -> Duration {
 }
 
 test "an entry has its line, time, credit and title, and other columns are ignored" {
-  midnight = TimeOfDay.from_ms_since_midnight(0)
   expect parse("Title,cart,Credit,Time\nHola,7,Ana Ruiz,8:05\n", midnight) == [
     Entry {
       line: 2,
@@ -32,7 +33,7 @@ test "however a log is exported, it's refused if it repeats a heading that it us
   name = each("time", "credit", "date", "title")
   headings: List<Text> = ["Time", "credit", "date", "title", name.upper_ascii()]
   log = export.write([headings, ["8:00", "Ana", "", "", ""]])
-  expect parse(log, TimeOfDay.from_ms_since_midnight(0)) fails Mistake {
+  expect parse(log, midnight) fails Mistake {
     line: export.heading_line(),
     message: "more than one column is named \"{name}\"",
   }
@@ -85,14 +86,13 @@ test "a row that a stray quote has pulled into a cell is refused" {
     "time|credit\n8:00|\"Ana\n8:10|Ana\"\n",
     "date,time,credit\n2027-01-07,08:00:00Z,\"Ana\n08:10:00Z,Ana\"\n2027-01-08,08:00:00Z,Kol\n",
   )
-  expect parse(log, TimeOfDay.from_ms_since_midnight(0)) fails Mistake {
+  expect parse(log, midnight) fails Mistake {
     line: 2,
     message: "a quoted cell seems to run into the next row, so check this row for a stray quote",
   }
 }
 
 test "a row is refused if it's been pulled into a heading, or has a time that can't be read" {
-  midnight = TimeOfDay.from_ms_since_midnight(0)
   in_heading = "time,credit,\"note\n8:00,Ana,Mix 12\"\n8:10,Ana,\n"
   expect parse(in_heading, midnight) fails Mistake { line: 1, .. }
   bad_time = "time,credit,title\n8:00,Ana,\"Heroes\n8.10,Ana,Mix 12\"\n"
@@ -101,13 +101,13 @@ test "a row is refused if it's been pulled into a heading, or has a time that ca
 
 test "a cell can have a line break, or a time" {
   title = each("Live\nat 8:10", "8:10", "Intro, 8:10")
-  entries = parse("time,credit,title\n8:00,Ana,\"{title}\"\n", TimeOfDay.from_ms_since_midnight(0))
+  entries = parse("time,credit,title\n8:00,Ana,\"{title}\"\n", midnight)
   expect entries.map(entry => entry.title) == [title]
 }
 
 test "a time in another column doesn't count against a cell with a line break" {
   log = "time,credit,length,note\n8:00,Ana,3:45,\"a\nb\"\n"
-  expect parse(log, TimeOfDay.from_ms_since_midnight(0)).size == 1
+  expect parse(log, midnight).size == 1
 }
 
 test "times in different styles are refused" {
@@ -120,7 +120,7 @@ test "times in different styles are refused" {
 // Each row is a date cell and a time cell.
 fn dated_log_of(rows: [Str]) -> List<Entry> {
   text = "date,time,credit\n" + rows.map(row => "{row},Ana\n").join("")
-  parse(text, TimeOfDay.from_ms_since_midnight(0))
+  parse(text, midnight)
 }
 
 test "of dates that differ, the first that isn't real is refused" {
@@ -132,8 +132,7 @@ test "of dates that differ, the first that isn't real is refused" {
 test "an empty row doesn't make the dates differ" {
   expect dated_log_of([]).is_empty()
   log = "date,time,credit\nThursday,8:00,Ana\n,,\n Thursday ,9:00,Ana\n"
-  expect parse(log, TimeOfDay.from_ms_since_midnight(0)).map(entry => entry.time)
-    == ["8:00", "9:00"]
+  expect parse(log, midnight).map(entry => entry.time) == ["8:00", "9:00"]
 }
 
 test "a date column isn't read if the times have dates of their own" {
@@ -211,7 +210,7 @@ test "a log with several faults is refused for them in a fixed order" {
     ("time,credit\nnoon,\"Ana\n8:10\"\n", 2, "a quoted cell"),
     ("time,credit\nnoon,Ana\n8:00,\"Ana\n8:10\"\n", 2, "the time"),
   )
-  _ = parse(log, TimeOfDay.from_ms_since_midnight(0)) catch mistake {
+  _ = parse(log, midnight) catch mistake {
     expect (mistake.line, mistake.message.first_bytes(start.size)) == (line, start)
     return
   }

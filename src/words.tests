@@ -2,8 +2,6 @@ fn pieces(text: Str) -> List<Text> {
   tokenize(text).map(token => copy text[token.start..token.end])
 }
 
-fn key(text: Str) -> Text { key_of(tokenize(text)) }
-
 test "a text is cut into words and single marks" {
   expect pieces("Ana Ruiz feat.DJ  Kol") == ["Ana", "Ruiz", "feat", ".", "DJ", "Kol"]
   expect pieces("AC/DC & Jay-Z") == ["AC", "/", "DC", "&", "Jay", "-", "Z"]
@@ -25,7 +23,7 @@ test "an apostrophe is part of a word only between letters" {
 test "every style of apostrophe keeps a word whole, and has the same key" {
   mark = each("'", "‘", "’", "ʻ", "ʼ", "`", "´", "′", "＇", "‛", "ʽ", "ʹ", "\u{ff40}")
   expect pieces("D{mark}Angelo") == ["D{mark}Angelo"]
-  expect key("{mark}D{mark}Angelo") == "' d ' angelo"
+  expect name_key("{mark}D{mark}Angelo") == "' d ' angelo"
 }
 
 test "of the ASCII characters, only letters, digits and apostrophes keep a word whole" {
@@ -38,13 +36,13 @@ test "of the ASCII characters, only letters, digits and apostrophes keep a word 
 }
 
 test "keys ignore case, accents, spacing and typography" {
-  expect key("  BEYONCÉ ") == "beyonce"
-  expect key("Beyonce\u{301}") == "beyonce"
-  expect key("Simon&Garfunkel") == key("simon  &\u{a0}garfunkel")
-  expect key("D’Angelo–“Jay”") == key(`D'Angelo-"Jay"`)
-  expect key("ＤＪ Straße") == "dj strasse"
-  expect key("\u{200e}Ru\u{ad}iz\u{200b}") == "ruiz"
-  expect key("\u{301}") == ""
+  expect name_key("  BEYONCÉ ") == "beyonce"
+  expect name_key("Beyonce\u{301}") == "beyonce"
+  expect name_key("Simon&Garfunkel") == name_key("simon  &\u{a0}garfunkel")
+  expect name_key("D’Angelo–“Jay”") == name_key(`D'Angelo-"Jay"`)
+  expect name_key("ＤＪ Straße") == "dj strasse"
+  expect name_key("\u{200e}Ru\u{ad}iz\u{200b}") == "ruiz"
+  expect name_key("\u{301}") == ""
 }
 
 // Unicode's own lists say what a quote, a dash or a punctuation mark is.
@@ -62,19 +60,19 @@ fn chars_with(property: Str) -> List<Char> {
 
 test "all quotes have one key, and so do all dashes" {
   (property, plain) = each(("Quotation_Mark", "\""), ("Dash", "-"))
-  for mark in chars_with(property) { expect (mark, key("{mark}")) == (mark, key(plain)) }
+  for mark in chars_with(property) { expect (mark, name_key("{mark}")) == (mark, name_key(plain)) }
 }
 
 test "no punctuation mark is changed by the spaces around it, or by being spelled out" {
   for mark in chars_with("Punctuation") {
-    spaced = key("a {mark} b")
-    for text in ["a{mark}b", "a{mark} b", "a {mark}b", spaced] { expect key(text) == spaced }
+    spaced = name_key("a {mark} b")
+    for text in ["a{mark}b", "a{mark} b", "a {mark}b", spaced] { expect name_key(text) == spaced }
   }
 }
 
 test "keys keep punctuation, and the breaks between words" {
-  expect key("Ana, Ruiz") != key("Ana Ruiz")
-  expect key("AnaRuiz") != key("Ana Ruiz")
+  expect name_key("Ana, Ruiz") != name_key("Ana Ruiz")
+  expect name_key("AnaRuiz") != name_key("Ana Ruiz")
 }
 
 test "the tokens of any text are in order, with keys that have no spare spaces" (text: Text) {
