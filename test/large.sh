@@ -1,6 +1,7 @@
 #!/bin/sh
 # Runs the built program, $PROGRAM, on a very large catalog and log, whose answer is known.
 set -eu
+. "$(dirname "$0")/helpers.sh"
 
 awk 'BEGIN { print "artist"; for (i = 0; i < 100000; i++) print "Band " i }' > catalog.csv
 
@@ -16,9 +17,7 @@ awk 'BEGIN {
   }
 }' > log.csv
 
-code=0
-"$PROGRAM" catalog.csv log.csv > out || code=$?
-test "$code" = 1
+expect_exit 1 "$PROGRAM" catalog.csv log.csv
 test "$(head -n 1 out)" = '1,351 separation breaches in 40,320 plays'
 test "$(grep -c '^1h29m apart: Band [0-9]* (window 1h30m)$' out)" = 1351
 grep -qx '404 fragments match no catalog name' out
@@ -26,9 +25,8 @@ test "$(grep -c '^"Bnad [0-9]*" (line [0-9]*)$' out)" = 404
 test "$(grep -A 1 '^"Bnad 50100"' out | tail -n 1)" = '  maybe Band 50100'
 
 # The same plays give the same report if their dates are in a column of their own.
+mv out first_out
 sed -e '1s/^/date,/' -e '2,$s/ /,/' log.csv > dated.csv
-code=0
-"$PROGRAM" catalog.csv dated.csv > dated_out 2> err || code=$?
-test "$code" = 1
-cmp out dated_out
+expect_exit 1 "$PROGRAM" catalog.csv dated.csv
+cmp first_out out
 test ! -s err

@@ -1,6 +1,7 @@
 #!/bin/sh
 # Runs the built program, $PROGRAM, on groups that are nested very deeply, or are very large.
 set -eu
+. "$(dirname "$0")/helpers.sh"
 
 # Each band has the next two as members, one by its alias, so there are countless routes to the last.
 # The choir has them all.
@@ -22,9 +23,7 @@ cat > expected <<'END'
 1h30m apart: Band 99999 (window 2h, via Band 0 and Choir)
 END
 
-code=0
-"$PROGRAM" catalog.csv log.csv > out || code=$?
-test "$code" = 1
+expect_exit 1 "$PROGRAM" catalog.csv log.csv
 grep -v -e '^ ' -e '^$' out > lines
 head -n 4 lines | diff expected -
 
@@ -33,8 +32,6 @@ test "$(tail -n 1 lines | tr ')' '\n' | grep -c ', via Choir$')" = 100000
 
 # One more link makes a cycle of the later half.
 echo 'Band 99999,2h,,B50000' >> catalog.csv
-code=0
-"$PROGRAM" catalog.csv log.csv > out 2> err || code=$?
-test "$code" = 2
+expect_exit 2 "$PROGRAM" catalog.csv log.csv
 test ! -s out
-grep -qF 'line 50002: "Band 50000" is its own member' err
+expect_text err 'line 50002: "Band 50000" is its own member'

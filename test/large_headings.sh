@@ -1,6 +1,7 @@
 #!/bin/sh
 # Runs the built program, $PROGRAM, on files with very many blank top rows and unused columns.
 set -eu
+. "$(dirname "$0")/helpers.sh"
 
 # Prints 100,000 blank rows, and then each argument as a row with 100,000 more cells.
 export_rows() {
@@ -19,7 +20,5 @@ cat > expected <<'END'
   08:10  Ana (line 100003)
 END
 
-code=0
-"$PROGRAM" catalog.csv log.csv > out || code=$?
-test "$code" = 1
+expect_exit 1 "$PROGRAM" catalog.csv log.csv
 diff expected out

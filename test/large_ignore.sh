@@ -1,6 +1,7 @@
 #!/bin/sh
 # Runs the built program, $PROGRAM, on a very large log with 5,000 texts to ignore.
 set -eu
+. "$(dirname "$0")/helpers.sh"
 
 awk 'BEGIN { print "artist"; for (i = 0; i < 5000; i++) print "Band " i }' > catalog.csv
 
@@ -21,14 +22,11 @@ IFS='
 set -- $(awk 'BEGIN { for (i = 0; i < 5000; i++) print "--ignore=Spot " i " Live" }')
 
 # Every play holds the text Band, and has to count all the same.
-code=0
-"$PROGRAM" catalog.csv log.csv --ignore=Band "$@" > out || code=$?
-test "$code" = 1
+expect_exit 1 "$PROGRAM" catalog.csv log.csv --ignore=Band "$@"
 test "$(head -n 1 out)" = '1,351 separation breaches in 40,320 plays (40,320 rows ignored)'
 
 # The rest is the report of a log that has blank lines in place of the promos.
+mv out ignoring_out
 sed 's/.*Promo.*//' log.csv > plays.csv
-code=0
-"$PROGRAM" catalog.csv plays.csv > plays_out || code=$?
-test "$code" = 1
-sed '1s/$/ (40,320 rows ignored)/' plays_out | cmp - out
+expect_exit 1 "$PROGRAM" catalog.csv plays.csv
+sed '1s/$/ (40,320 rows ignored)/' out | cmp - ignoring_out
