@@ -44,7 +44,7 @@
   aliases and members of all its rows. If its windows differ, the catalog is refused, as is one with
   no artists.
 - A window of 0 exempts an artist, but not a group's members.
-- An entry of `aliases` or `members` with nothing visible in it is skipped. So is an alias that's only
+- An item of `aliases` or `members` with nothing visible in it is skipped. So is an alias that's only
   an accent, such as `¨`, since no credit could match it. Such a member is refused.
 - A refusal over aliases or members doesn't depend on what the log names. It gives the name and a line:
   - for a spelling that belongs to two artists, the later of the two rows. Repeating an artist's own
