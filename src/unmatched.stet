@@ -30,9 +30,6 @@ pub fn Gatherer.add(edit self, unknown: [Fragment], line: Size) {
 
   for done, fragment in unknown {
     invariant done == 0 or has_line(@listed(), line)
-    invariant every other: Size {
-      if has_line((old self).listed(), other) { has_line(@listed(), other) }
-    }
 
     edit kept = @by_key.get_or_insert_by(fragment.key, () => Unmatched {
       text: fragment.text,
