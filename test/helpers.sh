@@ -7,7 +7,8 @@ expect_exit() {
   code=0
   "$@" > out 2> err || code=$?
   if [ "$code" != "$expected_code" ]; then
-    echo "$*: expected exit code $expected_code, but got $code: $(cat err)"
+    # A command may have thousands of arguments, so only its start is shown.
+    printf '%.200s: %s\n' "$*" "expected exit code $expected_code, but got $code: $(cat err)"
     exit 1
   fi
 }
